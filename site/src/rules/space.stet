@@ -18,3 +18,20 @@ pub fn length_text(length: Int) -> Text {
 expect length_text(125) == "12.5 mm"
 expect length_text(0) == "0.0 mm"
 expect length_text(-4) == "−0.4 mm"
+
+pub fn Point.raised(self, by: Int) -> Point { Point { ..self, z: @z + by } }
+
+pub fn Point.distance_to(self, other: Point) -> F64 {
+  F64(other.x - @x).hypot(F64(other.y - @y)).hypot(F64(other.z - @z))
+}
+
+// The point that's this share of the way to `other`.
+pub fn Point.toward(self, other: Point, share: F64) -> Point {
+  Point {
+    x: @x + nearest(F64(other.x - @x) * share),
+    y: @y + nearest(F64(other.y - @y) * share),
+    z: @z + nearest(F64(other.z - @z) * share),
+  }
+}
+
+pub fn nearest(number: F64) -> Int { number.round().to_int() else panic("a length isn't finite") }

@@ -1,0 +1,41 @@
+// A child's right foot, standing flat. Heights here are measured from the insole, and lengths are
+// tenths of a millimeter, as everywhere.
+import ./setup { foot_length, toe_pad, toe_radius }
+import ./space { Point }
+
+// `girth` is the radius of a toe's last bone, and `flesh` that of the toe around it. `pull` is how
+// far it draws back when the toes curl, as a percentage of how far the big toe does.
+pub table Toe | label: Str   | girth: Int           | flesh: Int | pull: Int {
+  big         | "Big toe"    | toe_radius - toe_pad | toe_radius | 100
+  second      | "Second toe" | 28                   | 62         | 90
+  third       | "Third toe"  | 27                   | 59         | 80
+  fourth      | "Fourth toe" | 25                   | 56         | 75
+  little      | "Little toe" | 23                   | 54         | 60
+}
+
+// Where a toe's long bone starts, where the toe joins it, and the middle of the toe's round end.
+pub table Toe.landmarks(self) -> (Point, Point, Point) {
+  :big    => (at(890, 10, 300), at(1340, -10, 130), at(foot_length - toe_radius, 0, toe_radius))
+  :second => (at(860, 130, 320), at(1380, 140, 120), at(1705, 155, 62))
+  :third  => (at(840, 220, 280), at(1340, 250, 110), at(1645, 275, 59))
+  :fourth => (at(790, 305, 220), at(1270, 350, 100), at(1555, 385, 56))
+  :little => (at(720, 385, 150), at(1180, 445, 90), at(1430, 485, 54))
+}
+
+// A bone is drawn as two balls and the shaft between them.
+pub data Ball { center: Point, radius: Int }
+
+// The seven knobbly bones at the back of the foot.
+pub table Tarsal | label: Str         | back: Ball               | front: Ball {
+  heel           | "Heel bone"        | ball(175, 100, 175, 125) | ball(450, 220, 220, 100)
+  ankle          | "Ankle bone"       | ball(370, 50, 420, 105)  | ball(520, 20, 390, 85)
+  navicular      | "Navicular"        | ball(665, -10, 340, 55)  | ball(660, 130, 400, 50)
+  cuboid         | "Cuboid"           | ball(630, 285, 200, 72)  | ball(705, 290, 210, 68)
+  inner_wedge    | "Inner cuneiform"  | ball(785, -5, 300, 58)   | ball(825, 0, 300, 58)
+  middle_wedge   | "Middle cuneiform" | ball(765, 110, 380, 42)  | ball(810, 118, 360, 42)
+  outer_wedge    | "Outer cuneiform"  | ball(745, 195, 320, 38)  | ball(795, 208, 305, 40)
+}
+
+fn at(x: Int, y: Int, z: Int) -> Point { Point { x, y, z } }
+
+fn ball(x: Int, y: Int, z: Int, radius: Int) -> Ball { Ball { center: at(x, y, z), radius } }

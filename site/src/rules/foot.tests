@@ -1,0 +1,49 @@
+import ./optics { screen_back, screen_front }
+import ./shoe
+
+fn wiggling(setup: Setup, moment: u8) -> Foot { pose(setup, F64(moment) / 10.0) }
+
+test "a foot has 26 bones, each with a name of its own" {
+  bones = pose(Setup {}, none).bones
+  expect bones.size == 26 and Set.of(bones.map(bone => bone.id.label())).size == 26
+}
+
+test "the toe, bone and nail that are drawn are the ones that are measured" (
+  setup: Setup,
+  moment: u8,
+) {
+  foot = wiggling(setup, moment)
+  foremost = foot.bones.max_by(bone => bone.tip().x) else panic("no bones")
+  expect foremost.id == :toe(:big, :tip) and foremost.tip() == setup.bone_tip()
+  expect foot.toes.map(posed => posed.end.x + posed.toe.flesh).max() == setup.toe_tip().x
+  expect shoe.nails(setup).max_by(nail => nail.x) == setup.front_nail()
+}
+
+test "every bone is above the nails, and its ray lands on the screen" (setup: Setup, moment: u8) {
+  for bone in wiggling(setup, moment).bones {
+    expect bone.tip().z > setup.front_nail().z
+    expect screen_back < setup.tube.shadow(bone.tip()).x < screen_front
+  }
+}
+
+test "a toe keeps its length as it curls and wiggles" (setup: Setup, moment: u8) {
+  flat = pose(Setup {}, none)
+  for i, toe in wiggling(setup, moment).toes {
+    expect (length_of(toe) - length_of(flat.toes[i])).abs() < 3.0
+  }
+}
+
+fn length_of(toe: PosedToe) -> F64 {
+  toe.root.distance_to(toe.knuckle) + toe.knuckle.distance_to(toe.end)
+}
+
+test "no small toe pokes through the side of the shoe" (setup: Setup, moment: u8) {
+  nails = shoe.nails(setup)
+  for posed in wiggling(setup, moment).toes[1..] {
+    for i in 0..6 {
+      (from, to) = (nails[i], nails[i + 1])
+      inward = (to.x - from.x) * (posed.end.y - from.y) - (to.y - from.y) * (posed.end.x - from.x)
+      expect F64(inward) / from.distance_to(to) >= F64(posed.toe.flesh)
+    }
+  }
+}
