@@ -39,3 +39,10 @@ pub table Tarsal | label: Str         | back: Ball               | front: Ball {
 fn at(x: Int, y: Int, z: Int) -> Point { Point { x, y, z } }
 
 fn ball(x: Int, y: Int, z: Int, radius: Int) -> Ball { Ball { center: at(x, y, z), radius } }
+
+// The edge of the foot from above, without its toes.
+pub const sole_edge = [
+  at(6, 100, 150), at(110, 270, 150), at(380, 350, 150), at(720, 455, 150), at(1130, 525, 100),
+  at(1290, 500, 100), at(1400, 370, 100), at(1490, 200, 100), at(1490, 40, 100),
+  at(1410, -95, 100), at(1260, -120, 100), at(800, -95, 150), at(380, -115, 150), at(110, -70, 150),
+]

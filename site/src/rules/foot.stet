@@ -115,3 +115,7 @@ fn bone_between(id: BoneId, back: Point, front: Point, radius: Int) -> Bone {
 fn ball_at(joint: Point, other_end: Point, radius: Int) -> Ball {
   Ball { center: joint.toward(other_end, F64(radius + 3) / joint.distance_to(other_end)), radius }
 }
+
+pub fn footprint(setup: Setup) -> List<Point> {
+  anatomy.sole_edge.map(point => point.raised(setup.insole()))
+}

@@ -1,0 +1,28 @@
+main {
+  display: grid;
+  grid-template-columns: 232px minmax(0, 1fr);
+  gap: 12px;
+  max-width: 1560px;
+  margin: 0 auto;
+  padding: 12px 14px 32px;
+  background: none;
+}
+
+header { display: grid; grid-column: 1 / -1; grid-template-columns: auto minmax(0, 1fr); gap: 12px }
+
+hgroup {
+  display: grid;
+  gap: 0;
+  align-content: center;
+  padding: 10px 28px;
+  outline: 1.5px solid var(--cream);
+  outline-offset: -8px;
+  background: linear-gradient(#fff5, transparent 50%), var(--pink);
+  text-align: center;
+}
+
+h1 { color: #8f1741; font-size: 2.6rem; font-style: italic; font-weight: 700; line-height: 1.1 }
+hgroup p { color: var(--ink) }
+
+.exhibits { display: grid; grid-template-columns: minmax(0, 1fr); gap: 12px }
+.pictures { display: grid; gap: 12px }

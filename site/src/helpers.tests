@@ -1,0 +1,27 @@
+import test_tabs { BrowserTab, css, open_tab }
+
+// The toes wiggle at every frame, so a low frame rate keeps the tests quick.
+pub fn open_shop() -> BrowserTab {
+  tab = open_tab("/")
+  tab.set_frame_rate(5)
+  tab
+}
+
+// The worked example of rules/fit.tests, in which 2 mm of room looks like 25.7.
+pub fn rig(tab: BrowserTab) {
+  tab.type("Sole thickness", "20")
+  tab.type("Tube position", "100")
+  tab.type("Tube depth", "200")
+  tab.type("Toe curl", "30")
+}
+
+pub fn words(tab: BrowserTab, selector: Str) -> Text { tab.texts(css(selector)).join(" | ") }
+
+pub fn drawn(tab: BrowserTab, selector: Str, attribute: Str) -> Text {
+  tab.attribute(css(selector), attribute) else panic("the attribute isn't there")
+}
+
+// Where a picture's gap is drawn from, and how wide.
+pub fn stripe(tab: BrowserTab, picture: Str) -> (Text, Text) {
+  (drawn(tab, "#{picture} .gap rect", "x"), drawn(tab, "#{picture} .gap rect", "width"))
+}

@@ -1,0 +1,100 @@
+// The machine's switches and sliders.
+import ../rules/optics { Along, Depth, Tube, least_along, least_depth, most_along, most_depth }
+import ../rules/setup {
+  Curl, HalfSizes, Setup, Sole, least_size, least_sole, most_curl, most_size, most_sole,
+}
+import ../rules/space { mm }
+import ../state/fitting { change_to, move_tube }
+
+pub view Controls() {
+  now = fitting.current
+
+  <section class="plaque" id="controls" aria-label="Controls">
+    <Slider
+      label="Shoe size"
+      reading="{now.size_text()} · {now.shoe_length() / mm} mm"
+      least={least_size}
+      most={most_size}
+      at={now.size}
+      ends={("small", "large")}
+      on.slide={change_to(Setup { ..fitting.current, size: value })}
+    />
+    <Slider
+      label="Sole thickness"
+      reading="{now.sole} mm"
+      least={least_sole}
+      most={most_sole}
+      at={now.sole}
+      ends={("thin", "thick")}
+      on.slide={change_to(Setup { ..fitting.current, sole: value })}
+    />
+    <Slider
+      label="Tube position"
+      reading="{now.tube.along} mm"
+      least={least_along}
+      most={most_along}
+      at={now.tube.along}
+      ends={("toward the heel", "past the toes")}
+      on.slide={move_tube(Tube { ..fitting.current.tube, along: value })}
+    />
+    <Slider
+      label="Tube depth"
+      reading="{now.tube.depth} mm"
+      least={least_depth}
+      most={most_depth}
+      at={now.tube.depth}
+      ends={("near", "far")}
+      on.slide={move_tube(Tube { ..fitting.current.tube, depth: value })}
+    />
+    <Slider
+      label="Toe curl"
+      reading={curl_text(now)}
+      least={0}
+      most={most_curl}
+      at={now.curl}
+      ends={("flat", "scrunched")}
+      on.slide={change_to(Setup { ..fitting.current, curl: value })}
+    />
+    <label class="wiggle">
+      <input
+        type="checkbox"
+        role="switch"
+        checked={fitting.is_wiggling}
+        on.change={fitting.set_wiggling(checked)}
+      />
+      "Wiggle"
+    </label>
+  </section>
+}
+
+fn curl_text(setup: Setup) -> Text {
+  if setup.actual_curl() > setup.curl {
+    "forced to {setup.actual_curl()}%"
+  } else {
+    "{setup.curl}%"
+  }
+}
+
+view Slider(
+  label: Str,
+  reading: Str,
+  least: Int,
+  most: Int,
+  at: Int,
+  ends: (Text, Text),
+  on.slide: Int,
+) {
+  <label class="slider">
+    <span class="name">{label} <b>{reading}</b></span>
+    <input
+      type="range"
+      aria-label={label}
+      aria-valuetext={reading}
+      min={least}
+      max={most}
+      value={at}
+      on.input={on.slide(value)}
+    />
+    <span class="ends" aria-hidden="true"><span>{ends.0}</span><span>{ends.1}</span></span>
+  </label>
+}

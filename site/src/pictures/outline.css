@@ -1,0 +1,2 @@
+.upper { fill: none; stroke: var(--leather); stroke-width: 7 }
+.insole { fill: var(--cream) }

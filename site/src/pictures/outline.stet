@@ -1,0 +1,18 @@
+// The foot and the shoe from above, at their true size.
+import ../rules/fit
+import ../state/fitting
+import ./parts { Bones, Footprint, Nails, Tiles, shoe_path }
+import ./stage { GapStripe, Stage }
+
+pub view Outline() {
+  <Stage picture={:outline} verdict={fit.true_verdict(fitting.current)}>
+    <Tiles id="pink-tiles" size={20.0} glaze="#fde6e7" grout="#fff"/>
+    <rect x="-100" y="-60" width="440" height="160" fill="url(#pink-tiles)"/>
+    <path class="upper" d={shoe_path(:outline, fitting.current)}/>
+    <path class="insole" d={shoe_path(:outline, fitting.current)}/>
+    <Footprint picture={:outline}/>
+    <GapStripe picture={:outline} words="Really" length={fit.real_gap(fitting.current)}/>
+    <Nails picture={:outline}/>
+    <Bones picture={:outline}/>
+  </Stage>
+}

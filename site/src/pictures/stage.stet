@@ -1,0 +1,51 @@
+// The frame that each of the three pictures is drawn in, with its title and its gap.
+import ../rules/fit { Verdict }
+import ../rules/space { length_text }
+import ../state/fitting
+import ./camera
+import ./picture { Picture }
+import ./shapes { Spot }
+
+pub view Stage(picture: Picture, verdict: Verdict? = none, children: view()) {
+  <figure class="plaque stage-{picture.name}" id={picture.name}>
+    <figcaption>
+      <h2>{picture.title}</h2>
+      if verdict is some(given) {
+        <span class="verdict verdict-{given.name}">{given.label}</span>
+      }
+    </figcaption>
+    <svg viewBox={camera.frame_of(picture).view_box()} role="img" aria-label={picture.title}>
+      children()
+    </svg>
+  </figure>
+}
+
+// Words that stay the same size at any zoom.
+pub view Label(picture: Picture, at: Spot, words: Str) {
+  scale = camera.pixel(picture, camera.frame_of(picture))
+
+  <text class="label" transform="translate({at.text()}) scale({scale})">{words}</text>
+}
+
+// A stripe down a picture from above, which is as wide as the gap.
+pub view GapStripe(picture: Picture, words: Str, length: Int) {
+  frame = camera.frame_of(picture)
+  pixel = camera.pixel(picture, frame)
+  (back, front) = picture.gap(fitting.current)
+  top = frame.top + 24.0 * pixel
+
+  <g class="gap">
+    <rect
+      x={min(back.x, front.x)}
+      y={top}
+      width={back.distance_to(front).to_fixed(1)}
+      height={8.0 - top}
+    />
+    <path d="M{back.x},8 V{top} H{front.x} V8"/>
+    <Label
+      picture={picture}
+      at={Spot { x: (back.x + front.x) / 2.0, y: top - 6.0 * pixel }}
+      words="{words} {length_text(length)}"
+    />
+  </g>
+}
