@@ -1,5 +1,6 @@
 import ./panels/controls { Controls }
 import ./pictures/outline { Outline }
+import ./pictures/screen { Screen }
 
 view Page() {
   <main class="light">
@@ -12,6 +13,7 @@ view Page() {
     <Controls/>
     <div class="exhibits">
       <div class="pictures">
+        <Screen/>
         <Outline/>
       </div>
     </div>

@@ -25,3 +25,9 @@ pub fn drawn(tab: BrowserTab, selector: Str, attribute: Str) -> Text {
 pub fn stripe(tab: BrowserTab, picture: Str) -> (Text, Text) {
   (drawn(tab, "#{picture} .gap rect", "x"), drawn(tab, "#{picture} .gap rect", "width"))
 }
+
+pub fn open_lit_shop() -> BrowserTab {
+  tab = open_shop()
+  tab.click("Switch the beam on")
+  tab
+}

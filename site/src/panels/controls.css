@@ -9,7 +9,19 @@ section {
 }
 
 .slider { display: grid; gap: 2px }
-.slider input { width: 100%; min-width: 0; margin: 0; accent-color: var(--deep-pink) }
+.slider input { width: 100%; min-width: 0; margin: 0 }
 .name, .ends { display: flex; justify-content: space-between; white-space: nowrap }
 .name b { font-variant-numeric: tabular-nums }
 .ends { color: var(--soft-ink); font-size: 0.75rem; font-weight: 400 }
+
+#beam {
+  height: 46px;
+  border: 2px solid var(--ink);
+  border-radius: 99px;
+  background: linear-gradient(#fff3, transparent 55%), var(--deep-mint);
+  color: white;
+  font-size: 1rem;
+  font-weight: 700;
+}
+
+#beam.lit { background-color: var(--deep-lilac); box-shadow: 0 0 16px #a678ea }

@@ -1,15 +1,18 @@
 // The machine's switches and sliders.
+import icons { Icon }
 import ../rules/optics { Along, Depth, Tube, least_along, least_depth, most_along, most_depth }
 import ../rules/setup {
   Curl, HalfSizes, Setup, Sole, least_size, least_sole, most_curl, most_size, most_sole,
 }
 import ../rules/space { mm }
 import ../state/fitting { change_to, move_tube }
+import ../state/machine
 
 pub view Controls() {
   now = fitting.current
 
   <section class="plaque" id="controls" aria-label="Controls">
+    <BeamSwitch/>
     <Slider
       label="Shoe size"
       reading="{now.size_text()} · {now.shoe_length() / mm} mm"
@@ -65,6 +68,17 @@ pub view Controls() {
       "Wiggle"
     </label>
   </section>
+}
+
+view BeamSwitch() {
+  <button
+    id="beam"
+    class.lit={machine.is_on}
+    on.click={machine.switch_beam(if machine.is_on { :off } else { :on })}
+  >
+    <Icon name={icons.power}/>
+    if machine.is_on { "Switch the beam off" } else { "Switch the beam on" }
+  </button>
 }
 
 fn curl_text(setup: Setup) -> Text {

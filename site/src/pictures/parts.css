@@ -11,3 +11,10 @@
 .flesh-edge { fill: none; stroke: #7c4a33; stroke-width: 1.2 }
 .flesh { fill: var(--skin) }
 .nails { fill: var(--ink) }
+
+/* On the screen each thing is a shadow, and the denser it is, the darker. */
+.footprint-screen { opacity: 0.1 }
+.footprint-screen path { stroke: #04301f }
+.footprint-screen .flesh { fill: #04301f }
+.bones-screen .bone { fill: #0a4633b8; stroke: #06332655; stroke-width: 2.5px }
+.nails-screen { fill: #01100c }

@@ -8,6 +8,10 @@ figure {
   overflow: hidden;
 }
 
+.stage-screen {
+  --gap: #ee3f7c;
+}
+
 .stage-outline {
   --glaze: var(--pink);
   --gap: var(--deep-mint);

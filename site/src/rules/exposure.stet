@@ -23,7 +23,7 @@ pub proof fn nearer_costs_more(near: Depth, far: Depth) {
 
 // No other file can write `sparks`, and `pulse` is the only thing here that does.
 pub type Exposure { pub readonly sparks: Size }
-Exposure is Json
+pub Exposure is Json
 
 pub fn Exposure.new() -> Exposure { Exposure { sparks: 0 } }
 

@@ -1,0 +1,48 @@
+// The glowing screen, which shows only shadows, and those only while the beam is on.
+import icons { Icon }
+import ../rules/fit
+import ../state/fitting
+import ../state/machine
+import ./parts { Bones, Footprint, Nails, Tiles, shoe_path }
+import ./stage { GapStripe, Stage }
+
+pub view Screen() {
+  <div class="viewer">
+    <Stage
+      picture={:screen}
+      verdict={if machine.is_on { fit.screen_verdict(fitting.current) } else { none }}
+    >
+      <Tiles id="dark-tiles" size={20.0} glaze="#082622" grout="#0f342e"/>
+      <rect x="-100" y="-60" width="480" height="180" fill="url(#dark-tiles)"/>
+      if machine.is_on { <Shadows/> }
+    </Stage>
+    if not machine.is_on {
+      <div class="dark-screen">
+        <button on.click={look()}><Icon name={icons.zap}/>"Look inside the shoe"</button>
+        <p>"The screen is dark until the beam is on. Every look has a price."</p>
+      </div>
+    }
+  </div>
+}
+
+// This button is about to go, so the focus moves to the one that turns the beam off again.
+fn look() {
+  machine.switch_beam(:on)
+  Window.focus("beam")
+}
+
+view Shadows() {
+  <g class="shadows">
+    <radialGradient id="phosphor">
+      <stop offset="0" stop-color="#b8ffcf"/>
+      <stop offset="0.5" stop-color="#6fe9a4" stop-opacity="0.92"/>
+      <stop offset="1" stop-color="#1d9a6c" stop-opacity="0.1"/>
+    </radialGradient>
+    <ellipse cx="125" cy="24" rx="270" ry="125" fill="url(#phosphor)"/>
+    <path class="sole" d={shoe_path(:screen, fitting.current)}/>
+    <Footprint picture={:screen}/>
+    <GapStripe picture={:screen} words="Looks like" length={fit.apparent_gap(fitting.current)}/>
+    <Nails picture={:screen}/>
+    <Bones picture={:screen}/>
+  </g>
+}

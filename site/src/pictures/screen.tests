@@ -1,0 +1,37 @@
+import test_tabs { css }
+import ../helpers { drawn, open_lit_shop, open_shop, rig, stripe, words }
+
+with test_tabs
+
+test "the screen gives nothing away unless the beam is on" {
+  tab = open_shop()
+  expect tab.count(css("#screen :is(.bone, .gap, .verdict)")) == 0
+  tab.click("Look inside the shoe")
+  expect tab.count(css("#screen .bone")) == 26 and words(tab, "#screen .verdict") == "Too snug"
+  expect tab.is_focused("Switch the beam off")
+  tab.click("Switch the beam off")
+  expect tab.count(css("#screen :is(.bone, .gap, .verdict)")) == 0
+}
+
+test "the shadows are drawn where the worked example puts them" {
+  tab = open_lit_shop()
+  rig(tab)
+  expect words(tab, "#screen .gap") == "Looks like 25.7 mm"
+  expect words(tab, "#screen .verdict") == "Too big"
+  expect stripe(tab, "screen") == ("192.6", "25.7")
+  expect drawn(tab, "#screen .nails circle:first-child", "cx") == "218.3"
+
+  // The bone ends in a half circle about 186.9, whose radius of 5.7 takes it to the stripe.
+  bone = drawn(tab, "#screen [data-bone='Big toe, tip bone']", "d")
+  expect bone.contains("186.7,5.7 A0.1,0.1 0 0 0 187.1,-5.7")
+}
+
+test "with the tube past the toes, the bone seems to poke out of the shoe" {
+  tab = open_lit_shop()
+  rig(tab)
+  tab.type("Tube position", "260")
+
+  // The nail lands at 260 − 78 × 290 / 201 = 147.5, and the bone at 260 − 87 × 290 / 228.5 = 149.6.
+  expect words(tab, "#screen .gap") == "Looks like −2.1 mm"
+  expect stripe(tab, "screen") == ("147.5", "2.1")
+}
