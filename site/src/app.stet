@@ -1,4 +1,5 @@
 import ./panels/controls { Controls }
+import ./panels/wall { Wall }
 import ./pictures/outline { Outline }
 import ./pictures/screen { Screen }
 
@@ -9,6 +10,7 @@ view Page() {
         <h1>"Room to Wiggle"</h1>
         <p>"Can you make a tight shoe look like a perfect fit?"</p>
       </hgroup>
+      <Wall/>
     </header>
     <Controls/>
     <div class="exhibits">

@@ -1,0 +1,78 @@
+import test_tabs { BrowserTab, css, wait }
+import ../helpers { open_lit_shop, open_shop, words }
+
+with test_tabs
+
+fn total(tab: BrowserTab) -> Text { words(tab, "#wall .total b") }
+
+fn tiles_styled(tab: BrowserTab, style: Str) -> Int { tab.count(css(".stain[style*='{style}']")) }
+
+test "the wall turns only while the beam is on, and keeps its color after a reload" {
+  tab = open_shop()
+  tab.type("Tube depth", "200")
+  wait(3s)
+  expect total(tab) == "0.00" and tiles_styled(tab, "opacity: 0;") == 100
+
+  // That's 50 pulses of 50 sparks.
+  tab.click("Switch the beam on")
+  wait(4950ms)
+  tab.click("Switch the beam off")
+  wait(3s)
+  expect total(tab) == "2.50"
+  expect tiles_styled(tab, "opacity: 1;") == 2 and tiles_styled(tab, "opacity: 0.5;") == 1
+
+  tab.reload()
+  wait(1s)
+  expect total(tab) == "2.50" and tiles_styled(tab, "opacity: 0;") == 97
+}
+
+test "a nearer tube costs more, from the moment that it's moved" {
+  tab = open_shop()
+  tab.type("Tube depth", "280")
+  tab.click("Switch the beam on")
+  wait(950ms)
+  expect total(tab) == "0.25" and tab.is_visible("Rising by 0.25 a second")
+  tab.type("Tube depth", "160")
+  wait(1s)
+  expect total(tab) == "1.03" and tab.is_visible("Rising by 0.78 a second")
+}
+
+test "flicking the beam on and off isn't free" {
+  tab = open_shop()
+  for _ in 0..3 {
+    tab.click("Switch the beam on")
+    tab.click("Switch the beam off")
+  }
+
+  expect total(tab) == "0.10"
+}
+
+test "hiding the tab switches the beam off" {
+  tab = open_lit_shop()
+  tab.hide()
+  wait(1m)
+  tab.show()
+  expect total(tab) == "0.03" and tab.is_visible("Switch the beam on")
+}
+
+test "two tabs that look at once add to one wall" {
+  first = open_lit_shop()
+  wait(30ms)
+  second = open_lit_shop()
+  wait(920ms)
+  expect total(first) == "0.68" and total(second) == "0.68"
+}
+
+test "the count goes on when it can't be saved" {
+  tab = open_lit_shop()
+  tab.set_storage_full(true)
+  wait(950ms)
+  expect total(tab) == "0.34"
+}
+
+test "a full wall takes a darker coat" {
+  tab = open_shop()
+  tab.store(:local, "exposure", `{"sparks":103000}`)
+  expect total(tab) == "103.00" and tiles_styled(tab, "opacity: 1;") == 100
+  expect tiles_styled(tab, "74%") == 97 and tiles_styled(tab, "64%") == 3
+}
