@@ -25,4 +25,5 @@ h1 { color: #8f1741; font-size: 2.6rem; font-style: italic; font-weight: 700; li
 hgroup p { color: var(--ink) }
 
 .exhibits { display: grid; grid-template-columns: minmax(0, 1fr); gap: 12px }
-.pictures { display: grid; gap: 12px }
+.pictures { display: grid; grid-template-columns: minmax(0, 394fr) minmax(0, 602fr); gap: 12px }
+.pictures :global(#cutaway) { grid-row: span 2 }

@@ -1,5 +1,6 @@
 import ./panels/controls { Controls }
 import ./panels/wall { Wall }
+import ./pictures/cutaway { Cutaway }
 import ./pictures/outline { Outline }
 import ./pictures/screen { Screen }
 
@@ -15,6 +16,7 @@ view Page() {
     <Controls/>
     <div class="exhibits">
       <div class="pictures">
+        <Cutaway/>
         <Screen/>
         <Outline/>
       </div>

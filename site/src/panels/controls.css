@@ -16,11 +16,12 @@ section {
 
 #beam {
   height: 46px;
+  padding: 0 8px;
   border: 2px solid var(--ink);
   border-radius: 99px;
   background: linear-gradient(#fff3, transparent 55%), var(--deep-mint);
   color: white;
-  font-size: 1rem;
+  font-size: 0.95rem;
   font-weight: 700;
 }
 

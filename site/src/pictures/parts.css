@@ -11,6 +11,7 @@
 .flesh-edge { fill: none; stroke: #7c4a33; stroke-width: 1.2 }
 .flesh { fill: var(--skin) }
 .nails { fill: var(--ink) }
+.nails-cutaway { fill: white; stroke: white; stroke-width: 0.6 }
 
 /* On the screen each thing is a shadow, and the denser it is, the darker. */
 .footprint-screen { opacity: 0.1 }

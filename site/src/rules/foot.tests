@@ -47,3 +47,10 @@ test "no small toe pokes through the side of the shoe" (setup: Setup, moment: u8
     }
   }
 }
+
+test "no knuckle pokes through the top of the shoe" (setup: Setup, moment: u8) {
+  for posed in wiggling(setup, moment).toes {
+    leather = setup.insole() + shoe.cap_height(setup.shoe_length() - posed.knuckle.x)
+    expect posed.knuckle.z + posed.toe.flesh <= leather
+  }
+}

@@ -1,6 +1,6 @@
-// The shoe's nails, which sit right under the edge of its inside and so mark out its shape.
+// The shape of the shoe. Its nails sit right under the edge of its inside, and so mark that out.
 import ./setup { Setup, least_size }
-import ./space { Point }
+import ./space { Point, mm, nearest }
 
 // Each is thousandths of the shoe's length, and then its y in the smallest size. They start with
 // the front nail, and go round by the little toe.
@@ -16,5 +16,22 @@ pub fn nails(setup: Setup) -> List<Point> {
   width_percent = 100 + (setup.size - least_size)
   pattern.map(((along, across)) => {
     Point { x: front.x * along / 1000, y: across * width_percent / 100, z: front.z }
+  })
+}
+
+// How far back from the end of the shoe its rounded cap reaches.
+pub const cap_length = 28 * mm
+
+// The height of the leather above the insole, this far back from the end of the shoe.
+pub fn cap_height(from_end: Int) -> Int {
+  rest = F64(max(0, cap_length - from_end)) / F64(cap_length)
+  14 * mm + nearest(F64(20 * mm) * (1.0 - rest * rest).sqrt())
+}
+
+// The top of the shoe over the toes, from back to front.
+pub fn toe_cap(setup: Setup) -> List<Point> {
+  List.filled_by(51, step => {
+    from_end = (50 - step) * mm
+    Point { x: setup.shoe_length() - from_end, y: 0, z: setup.insole() + cap_height(from_end) }
   })
 }

@@ -1,0 +1,100 @@
+// The cabinet from the side, with the rays fanning up from its tube.
+import ../rules/fit
+import ../rules/optics { screen_back, screen_front, screen_height }
+import ../rules/shoe
+import ../rules/space { Point, in_mm, length_text }
+import ../state/fitting
+import ../state/machine
+import ./parts { Bones, Tiles }
+import ./picture { from_side }
+import ./shapes { Spot, line_through }
+import ./side { ShodFoot }
+import ./stage { Label, Stage }
+
+const screen_left = in_mm(screen_back)
+const screen_right = in_mm(screen_front)
+const screen_y = in_mm(-screen_height)
+const fan_rays = 14
+
+live focus = from_side(fitting.current.tube.focus())
+
+// Where the ray through a point lands.
+fn landing(point: Point) -> Spot { from_side(fitting.current.tube.shadow(point)) }
+
+pub view Cutaway() {
+  <Stage picture={:cutaway}>
+    <Tiles id="mint-tiles" size={70.0} glaze="#bfe8d6" grout="#f4fcf7"/>
+    <rect x="-500" y="-1300" width="1500" height="1700" fill="url(#mint-tiles)"/>
+    <Cabinet/>
+    if machine.is_on { <Fan/> }
+    <ShodFoot cap={shoe.toe_cap(fitting.current)}/>
+    <Bones picture={:cutaway}/>
+    <g class="overlay">
+      <ScreenEdge/>
+      if machine.is_on { <GapRays/> }
+    </g>
+    <XRayTube/>
+  </Stage>
+}
+
+view Cabinet() {
+  <rect class="casing inked" x="-78" y="-108" width="386" height="434" rx="16"/>
+  <rect class="chamber" x="-66" y="-97" width="362" height="411" rx="7"/>
+  <rect class="plate" x="-66" y="0" width="362" height="5"/>
+}
+
+// The screen is seen edge on, with a dark mark for each shadow.
+view ScreenEdge() {
+  <rect
+    class="glass"
+    class.lit={machine.is_on}
+    x={screen_left}
+    y={screen_y - 7.0}
+    width={screen_right - screen_left}
+    height="7"
+  />
+  <Label picture={:cutaway} at={Spot { x: -32.0, y: screen_y + 17.0 }} words="Screen"/>
+  if machine.is_on {
+    for bone in fitting.posed.bones {
+      back = landing(Point { ..bone.back.center, x: bone.back.center.x - bone.back.radius })
+      <path class="bone-mark" d="M{back.text()} v-7 H{landing(bone.tip()).x} v7"/>
+    }
+  }
+}
+
+view Fan() {
+  <path class="fan" d="M{@focus.text()} L{screen_left},{screen_y} H{screen_right} Z"/>
+  for i in 0..=fan_rays {
+    x = screen_left + (screen_right - screen_left) * F64(i) / F64(fan_rays)
+    <path class="fan-ray" d={line_through([@focus, Spot { x, y: screen_y }])}/>
+  }
+}
+
+// The two rays that the clerk goes by. One grazes the big toe's bone, and one the front nail.
+view GapRays() {
+  bone = landing(fitting.current.bone_tip())
+  nail = landing(fitting.current.front_nail())
+  nail_head = from_side(fitting.current.front_nail())
+
+  <g class="gap-rays">
+    <path class="wedge" d={line_through([bone, @focus, nail])}/>
+    <path class="gap-mark" d="M{bone.text()} v-22 H{nail.x} v22"/>
+    <circle cx={nail_head.x} cy={nail_head.y} r="3"/>
+    <Label
+      picture={:cutaway}
+      at={Spot { x: min((bone.x + nail.x) / 2.0, 235.0), y: screen_y - 27.0 }}
+      words="Looks like {length_text(fit.apparent_gap(fitting.current))}"
+    />
+  </g>
+}
+
+view XRayTube() {
+  <path class="stand" d="M{@focus.text()} V311 m-22,0 h44"/>
+  <g class="tube" class.lit={machine.is_on} transform="translate({@focus.text()})">
+    <rect class="terminals" x="-33" y="-5" width="66" height="10" rx="3"/>
+    <circle class="bulb" r="20"/>
+    <path class="electrodes" d="M-20,0 h9 M20,3 H5 M-2,6 l9,-9"/>
+    <circle class="spark" r="3"/>
+  </g>
+  <Label picture={:cutaway} at={Spot { x: @focus.x - 78.0, y: @focus.y + 5.0 }} words="X-ray tube"/>
+}

@@ -1,0 +1,35 @@
+// The foot in its shoe, cut open and seen from the side.
+import ../rules/space { Point, in_mm }
+import ../state/fitting
+import ./parts { Nails, ToeFlesh }
+import ./picture { Picture, from_side }
+import ./shapes { line_through }
+
+// `cap` is the leather over the toes.
+pub view ShodFoot(cap: List<Point>) {
+  sole = fitting.current.sole
+  length = in_mm(fitting.current.shoe_length())
+  (toe, end) = Picture.cutaway.gap(fitting.current)
+  upper =
+    line_through(cap.map(from_side)) + " V{-sole} H0 v-22 q1,-18 7,-30 q34,14 62,-16 q16,22 40,29 Z"
+
+  <path class="upper" d={upper}/>
+  <path class="lining" d={upper}/>
+  <g class="gap">
+    <rect x={toe.x} y={-sole - 14} width={toe.distance_to(end).to_fixed(1)} height="14"/>
+  </g>
+  <Flesh/>
+  <rect class="sole inked" x="-5" y={-sole} width={length + 10.0} height={sole} rx="2"/>
+  <Nails picture={:cutaway}/>
+}
+
+const foot_and_shin = "M14,0 C4,0 1,-8 1,-17 C1,-34 13,-44 13,-66 L9,-125 H70 L65,-76"
+  + " C66,-54 100,-40 133,-22 C138,-14 128,0 118,0 H108 C88,0 72,-7 44,0 Z"
+
+view Flesh() {
+  lifted = "translate(0 {-fitting.current.sole})"
+
+  <path class="flesh-edge" transform={lifted} d={foot_and_shin}/>
+  for posed in fitting.posed.toes { <ToeFlesh posed={posed} picture={:cutaway}/> }
+  <path class="flesh" transform={lifted} d={foot_and_shin}/>
+}
