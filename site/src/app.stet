@@ -1,4 +1,5 @@
 import ./panels/controls { Controls }
+import ./panels/tools { Tools }
 import ./panels/wall { Wall }
 import ./pictures/cutaway { Cutaway }
 import ./pictures/outline { Outline }
@@ -20,6 +21,7 @@ view Page() {
         <Screen/>
         <Outline/>
       </div>
+      <Tools/>
     </div>
   </main>
 }

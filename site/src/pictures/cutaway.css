@@ -1,5 +1,6 @@
 .casing { fill: var(--pink) }
-.chamber { fill: #0f3832 }
+.chamber, .shaft { fill: #0f3832 }
+.shaft.lit { fill: #24755b }
 .plate { fill: #7fb5a5 }
 .overlay { pointer-events: none }
 

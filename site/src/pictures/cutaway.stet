@@ -5,8 +5,10 @@ import ../rules/shoe
 import ../rules/space { Point, in_mm, length_text }
 import ../state/fitting
 import ../state/machine
-import ./parts { Bones, Tiles }
+import ../state/viewing
+import ./parts { Bones }
 import ./picture { from_side }
+import ./scenery { Shop }
 import ./shapes { Spot, line_through }
 import ./side { ShodFoot }
 import ./stage { Label, Stage }
@@ -23,8 +25,7 @@ fn landing(point: Point) -> Spot { from_side(fitting.current.tube.shadow(point))
 
 pub view Cutaway() {
   <Stage picture={:cutaway}>
-    <Tiles id="mint-tiles" size={70.0} glaze="#bfe8d6" grout="#f4fcf7"/>
-    <rect x="-500" y="-1300" width="1500" height="1700" fill="url(#mint-tiles)"/>
+    <Shop/>
     <Cabinet/>
     if machine.is_on { <Fan/> }
     <ShodFoot cap={shoe.toe_cap(fitting.current)}/>
@@ -34,12 +35,14 @@ pub view Cutaway() {
       if machine.is_on { <GapRays/> }
     </g>
     <XRayTube/>
+    if viewing.zoom != :shop { <Names/> }
   </Stage>
 }
 
 view Cabinet() {
   <rect class="casing inked" x="-78" y="-108" width="386" height="434" rx="16"/>
   <rect class="chamber" x="-66" y="-97" width="362" height="411" rx="7"/>
+  <rect class="shaft" class.lit={machine.is_on} x="128" y="-112" width="167" height="16"/>
   <rect class="plate" x="-66" y="0" width="362" height="5"/>
 }
 
@@ -53,7 +56,6 @@ view ScreenEdge() {
     width={screen_right - screen_left}
     height="7"
   />
-  <Label picture={:cutaway} at={Spot { x: -32.0, y: screen_y + 17.0 }} words="Screen"/>
   if machine.is_on {
     for bone in fitting.posed.bones {
       back = landing(Point { ..bone.back.center, x: bone.back.center.x - bone.back.radius })
@@ -96,5 +98,17 @@ view XRayTube() {
     <path class="electrodes" d="M-20,0 h9 M20,3 H5 M-2,6 l9,-9"/>
     <circle class="spark" r="3"/>
   </g>
+}
+
+view Names() {
+  pixel = viewing.pixel(:cutaway)
+  nail = from_side(fitting.current.front_nail())
+
+  <Label picture={:cutaway} at={Spot { x: -32.0, y: screen_y + 17.0 }} words="Screen"/>
+  <Label
+    picture={:cutaway}
+    at={Spot { x: nail.x + 42.0 * pixel, y: 5.0 + 15.0 * pixel }}
+    words="Front nail"
+  />
   <Label picture={:cutaway} at={Spot { x: @focus.x - 78.0, y: @focus.y + 5.0 }} words="X-ray tube"/>
 }

@@ -1,5 +1,5 @@
-import test_tabs { css }
-import ../helpers { drawn, open_lit_shop, rig, stripe, words }
+import test_tabs { css, wait }
+import ../helpers { drawn, open_lit_shop, open_shop, rig, stripe, words }
 
 with test_tabs
 
@@ -25,4 +25,25 @@ test "there are rays only while the beam is on" {
   expect tab.count(css(".fan, .wedge")) == 2
   tab.click("Switch the beam off")
   expect tab.count(css(".fan, .fan-ray, .wedge, .bone-mark")) == 0
+}
+
+test "the camera starts on the shop, follows the beam in, and can turn back halfway" {
+  tab = open_shop()
+  expect drawn(tab, "#cutaway svg", "viewBox") == "-330 -1000 1100 1364"
+  tab.click("Switch the beam on")
+  wait(2s)
+  expect drawn(tab, "#cutaway svg", "viewBox") == "-85 -164 400 496"
+  tab.click("Toes")
+  wait(500ms)
+  tab.click("Shop")
+  wait(2s)
+  expect drawn(tab, "#cutaway svg", "viewBox") == "-330 -1000 1100 1364"
+}
+
+test "the child’s face goes by the shoe, and not by the screen" {
+  tab = open_lit_shop()
+  tab.type("Toe curl", "50")
+  expect words(tab, "#screen .verdict") == "Perfect fit" and tab.count(css(".mouth.sore")) == 1
+  tab.type("Shoe size", "22")
+  expect tab.count(css(".mouth.sore")) == 0
 }

@@ -11,7 +11,10 @@
 .flesh-edge { fill: none; stroke: #7c4a33; stroke-width: 1.2 }
 .flesh { fill: var(--skin) }
 .nails { fill: var(--ink) }
-.nails-cutaway { fill: white; stroke: white; stroke-width: 0.6 }
+.nails-cutaway { fill: white }
+
+/* From the side the toes overlap, so the small ones are fainter than the one that's measured. */
+.bones-cutaway .lesser { opacity: 0.35 }
 
 /* On the screen each thing is a shadow, and the denser it is, the darker. */
 .footprint-screen { opacity: 0.1 }

@@ -10,9 +10,10 @@ import ./shapes { dumbbell, line_through, loop_through }
 
 pub view Bones(picture: Picture) {
   <g class="bones bones-{picture.name}">
-    for bone in fitting.posed.bones {
+    for bone in fitting.posed.bones.reversed() {
       <path
         class="bone"
+        class.lesser={bone.id is :toe(toe, _) and toe != :big}
         data-bone={bone.id.label()}
         d={bone_path(bone, picture, fitting.current.tube)}
       />

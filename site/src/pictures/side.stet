@@ -1,4 +1,5 @@
 // The foot in its shoe, cut open and seen from the side.
+import ../rules/shoe
 import ../rules/space { Point, in_mm }
 import ../state/fitting
 import ./parts { Nails, ToeFlesh }
@@ -20,10 +21,13 @@ pub view ShodFoot(cap: List<Point>) {
   </g>
   <Flesh/>
   <rect class="sole inked" x="-5" y={-sole} width={length + 10.0} height={sole} rx="2"/>
+  for i, nail in shoe.nails(fitting.current) key i {
+    <path class="spike" d="M{from_side(nail).text()} m-0.8,0 l0.8,-3 l0.8,3"/>
+  }
   <Nails picture={:cutaway}/>
 }
 
-const foot_and_shin = "M14,0 C4,0 1,-8 1,-17 C1,-34 13,-44 13,-66 L9,-125 H70 L65,-76"
+const foot_and_shin = "M14,0 C4,0 1,-8 1,-17 C1,-34 13,-44 13,-66 L9,-111 H70 L65,-76"
   + " C66,-54 100,-40 133,-22 C138,-14 128,0 118,0 H108 C88,0 72,-7 44,0 Z"
 
 view Flesh() {

@@ -2,7 +2,7 @@
 import ../rules/fit { Verdict }
 import ../rules/space { length_text }
 import ../state/fitting
-import ./camera
+import ../state/viewing
 import ./picture { Picture }
 import ./shapes { Spot }
 
@@ -14,7 +14,7 @@ pub view Stage(picture: Picture, verdict: Verdict? = none, children: view()) {
         <span class="verdict verdict-{given.name}">{given.label}</span>
       }
     </figcaption>
-    <svg viewBox={camera.frame_of(picture).view_box()} role="img" aria-label={picture.title}>
+    <svg viewBox={viewing.frame(picture).view_box()} role="img" aria-label={picture.title}>
       children()
     </svg>
   </figure>
@@ -22,15 +22,15 @@ pub view Stage(picture: Picture, verdict: Verdict? = none, children: view()) {
 
 // Words that stay the same size at any zoom.
 pub view Label(picture: Picture, at: Spot, words: Str) {
-  scale = camera.pixel(picture, camera.frame_of(picture))
+  scale = viewing.pixel(picture)
 
   <text class="label" transform="translate({at.text()}) scale({scale})">{words}</text>
 }
 
 // A stripe down a picture from above, which is as wide as the gap.
 pub view GapStripe(picture: Picture, words: Str, length: Int) {
-  frame = camera.frame_of(picture)
-  pixel = camera.pixel(picture, frame)
+  frame = viewing.frame(picture)
+  pixel = viewing.pixel(picture)
   (back, front) = picture.gap(fitting.current)
   top = frame.top + 24.0 * pixel
 
