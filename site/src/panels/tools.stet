@@ -1,6 +1,7 @@
 // The strip of tools under the pictures.
 import ../pictures/camera { Zoom }
 import ../state/viewing
+import ./bone_picker { BonePicker }
 
 pub view Tools() {
   <section class="plaque" id="tools" aria-label="Tools">
@@ -11,5 +12,6 @@ pub view Tools() {
         </button>
       }
     </div>
+    <BonePicker/>
   </section>
 }

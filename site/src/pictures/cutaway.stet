@@ -8,6 +8,7 @@ import ../state/machine
 import ../state/viewing
 import ./parts { Bones }
 import ./picture { from_side }
+import ./ray { Ray }
 import ./scenery { Shop }
 import ./shapes { Spot, line_through }
 import ./side { ShodFoot }
@@ -34,6 +35,7 @@ pub view Cutaway() {
       <ScreenEdge/>
       if machine.is_on { <GapRays/> }
     </g>
+    <Ray picture={:cutaway}/>
     <XRayTube/>
     if viewing.zoom != :shop { <Names/> }
   </Stage>

@@ -2,6 +2,7 @@
 import ../rules/fit
 import ../state/fitting
 import ./parts { Bones, Footprint, Nails, Tiles, shoe_path }
+import ./ray { Ray }
 import ./stage { GapStripe, Stage }
 
 pub view Outline() {
@@ -14,5 +15,6 @@ pub view Outline() {
     <GapStripe picture={:outline} words="Really" length={fit.real_gap(fitting.current)}/>
     <Nails picture={:outline}/>
     <Bones picture={:outline}/>
+    <Ray picture={:outline}/>
   </Stage>
 }

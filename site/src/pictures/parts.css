@@ -1,6 +1,7 @@
 .bone {
   fill: #fffdf4;
   stroke: #a9795a;
+  cursor: pointer;
   stroke-width: 1px;
   vector-effect: non-scaling-stroke;
 }
@@ -22,3 +23,6 @@
 .footprint-screen .flesh { fill: #04301f }
 .bones-screen .bone { fill: #0a4633b8; stroke: #06332655; stroke-width: 2.5px }
 .nails-screen { fill: #01100c }
+
+.bones .bone:hover { stroke: var(--gold); stroke-width: 2.5px; opacity: 1 }
+.bones .bone.followed { fill: var(--gold); stroke: #8a5c00; stroke-width: 1.5px; opacity: 1 }

@@ -5,6 +5,7 @@ import ../rules/anatomy { Ball }
 import ../rules/shoe
 import ../rules/setup { Setup }
 import ../state/fitting
+import ../state/following
 import ./picture { Picture }
 import ./shapes { dumbbell, line_through, loop_through }
 
@@ -14,6 +15,8 @@ pub view Bones(picture: Picture) {
       <path
         class="bone"
         class.lesser={bone.id is :toe(toe, _) and toe != :big}
+        class.followed={following.chosen == bone.id}
+        on.pointerdown={following.follow(bone.id)}
         data-bone={bone.id.label()}
         d={bone_path(bone, picture, fitting.current.tube)}
       />

@@ -4,6 +4,7 @@ import ../rules/fit
 import ../state/fitting
 import ../state/machine
 import ./parts { Bones, Footprint, Nails, Tiles, shoe_path }
+import ./ray { Ray }
 import ./stage { GapStripe, Stage }
 
 pub view Screen() {
@@ -44,5 +45,6 @@ view Shadows() {
     <GapStripe picture={:screen} words="Looks like" length={fit.apparent_gap(fitting.current)}/>
     <Nails picture={:screen}/>
     <Bones picture={:screen}/>
+    <Ray picture={:screen}/>
   </g>
 }
