@@ -1,5 +1,7 @@
 // The strip of tools under the pictures.
+import icons { Icon }
 import ../pictures/camera { Zoom }
+import ../state/measuring
 import ../state/viewing
 import ./bone_picker { BonePicker }
 
@@ -12,6 +14,14 @@ pub view Tools() {
         </button>
       }
     </div>
+    <button aria-pressed={measuring.is_out} on.click={measuring.toggle()}>
+      <Icon name={icons.ruler}/>"Ruler"
+    </button>
     <BonePicker/>
+    if measuring.is_out {
+      <p>
+        "The ruler starts on each picture’s gap. Drag across a picture to measure anything else."
+      </p>
+    }
   </section>
 }

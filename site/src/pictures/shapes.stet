@@ -9,7 +9,7 @@ pub fn Spot.distance_to(self, other: Spot) -> F64 { (other.x - @x).hypot(other.y
 
 pub fn Spot.angle_to(self, other: Spot) -> F64 { (other.y - @y).atan2(other.x - @x) }
 
-fn Spot.step(self, angle: F64, length: F64) -> Spot {
+pub fn Spot.step(self, angle: F64, length: F64) -> Spot {
   Spot { x: @x + length * angle.cos(), y: @y + length * angle.sin() }
 }
 

@@ -36,6 +36,7 @@ figcaption {
 h2 { font-size: 1.15rem }
 
 svg { display: block; width: 100%; user-select: none }
+.measuring { cursor: crosshair; touch-action: none }
 
 .label {
   fill: var(--words);

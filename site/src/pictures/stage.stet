@@ -2,8 +2,10 @@
 import ../rules/fit { Verdict }
 import ../rules/space { length_text }
 import ../state/fitting
+import ../state/measuring
 import ../state/viewing
 import ./picture { Picture }
+import ./ruler { Ruler }
 import ./shapes { Spot }
 
 pub view Stage(picture: Picture, verdict: Verdict? = none, children: view()) {
@@ -14,8 +16,20 @@ pub view Stage(picture: Picture, verdict: Verdict? = none, children: view()) {
         <span class="verdict verdict-{given.name}">{given.label}</span>
       }
     </figcaption>
-    <svg viewBox={viewing.frame(picture).view_box()} role="img" aria-label={picture.title}>
+    <svg
+      viewBox={viewing.frame(picture).view_box()}
+      role="img"
+      aria-label={picture.title}
+      class.measuring={measuring.can_measure(picture)}
+      on.pointerdown={measuring.press(picture, event)}
+      on.pointermove={measuring.move(event)}
+      on.pointerup={measuring.release(event)}
+      on.pointercancel={measuring.cancel(event)}
+    >
       children()
+      if measuring.can_measure(picture) {
+        <Ruler picture={picture} span={measuring.span_in(picture)}/>
+      }
     </svg>
   </figure>
 }

@@ -1,6 +1,7 @@
 // How closely the pictures look.
 import ../pictures/camera { Frame, Zoom }
 import ../pictures/picture { Picture }
+import ../pictures/shapes { Spot }
 import ./fitting
 import ./machine
 
@@ -14,6 +15,13 @@ pub fn frame(picture: Picture) -> Frame { camera.frame_of(picture, @closeness, f
 // About how many millimeters a pixel covers on a laptop, by which labels keep their size.
 pub fn pixel(picture: Picture) -> F64 {
   frame(picture).width / if picture == :cutaway { 390.0 } else { 600.0 }
+}
+
+// The event has to be one that the picture's <svg> heard.
+pub fn spot_under(picture: Picture, event: PointerEvent) -> Spot {
+  shown = frame(picture)
+  scale = shown.width / event.width
+  Spot { x: shown.left + event.x * scale, y: shown.top + event.y * scale }
 }
 
 // From across the shop the rays are too small to follow, so the beam draws the camera in.

@@ -1,0 +1,71 @@
+import test_tabs { BrowserTab, css, wait }
+import ../helpers { drawn, open_lit_shop, rig, words }
+
+with test_tabs
+
+fn open_with_ruler() -> BrowserTab {
+  tab = open_lit_shop()
+  rig(tab)
+  tab.click("Ruler")
+  tab.click("Foot")
+  wait(2s)
+  tab
+}
+
+fn reading(tab: BrowserTab, picture: Str) -> Text { words(tab, "#{picture} .ruler .label") }
+
+fn measure(tab: BrowserTab, picture: Str, from: (F64, F64), to: (F64, F64)) {
+  tab.point_at(css("#{picture} svg"), from.0, from.1)
+  tab.pointer_down()
+  tab.point_at(css("#{picture} svg"), to.0, to.1)
+  tab.pointer_up()
+}
+
+test "the ruler starts on each gap and follows it, but can't read a dark screen" {
+  tab = open_with_ruler()
+  expect words(tab, ".ruler .label") == "Ruler: 5.0 mm | Ruler: 25.7 mm | Ruler: 5.0 mm"
+  expect drawn(tab, "#screen .ruler g", "transform") == "translate(192.6,0.0) rotate(0.0)"
+  expect drawn(tab, "#screen .jaws", "d").contains("H25.7")
+  tab.type("Shoe size", "20")
+  tab.click("Switch the beam off")
+  expect words(tab, ".ruler .label") == "Ruler: 9.0 mm | Ruler: 9.0 mm"
+}
+
+test "a rough drag clings to the shadows, from above or from the side" {
+  tab = open_with_ruler()
+  measure(tab, "screen", (220.0, 2.0), (191.0, -2.0))
+  expect drawn(tab, "#screen .ruler g", "transform") == "translate(218.3,0.0) rotate(180.0)"
+  measure(tab, "cutaway", (190.0, -92.0), (221.0, -88.0))
+  expect reading(tab, "screen") == "Ruler: 25.7 mm" and reading(tab, "cutaway") == "Ruler: 25.7 mm"
+}
+
+test "the ruler measures anywhere, and stays there until it's put away" {
+  tab = open_with_ruler()
+  measure(tab, "outline", (220.0, 0.0), (250.0, 40.0))
+  tab.point_at(css("#outline svg"), 100.0, 60.0)
+  tab.type("Shoe size", "20")
+  expect reading(tab, "outline") == "Ruler: 50.0 mm"
+  tab.click("Ruler")
+  expect tab.count(css(".ruler")) == 0
+  tab.click("Ruler")
+  expect reading(tab, "outline") == "Ruler: 9.0 mm"
+}
+
+test "a tap on a bone leaves the ruler alone" {
+  tab = open_with_ruler()
+  tab.click(css("#outline [data-bone=Cuboid]"))
+  expect tab.value("Bone to follow") == "Cuboid" and reading(tab, "outline") == "Ruler: 5.0 mm"
+}
+
+test "a second finger is ignored, and an interrupted drag is undone" {
+  tab = open_with_ruler()
+  outline = css("#outline svg")
+  tab.finger_down(outline, 182.0, 0.0)
+  tab.finger_move(outline, 0.0, 10.0)
+  tab.finger_down(outline, 250.0, 0.0, finger: 2)
+  tab.finger_move(outline, 270.0, 30.0, finger: 2)
+  tab.finger_up(finger: 2)
+  expect reading(tab, "outline") == "Ruler: 182.3 mm"
+  tab.cancel_touch()
+  expect reading(tab, "outline") == "Ruler: 5.0 mm"
+}

@@ -1,0 +1,14 @@
+import ../rules/fit
+
+test "in every picture the ruler agrees with the figures" (setup: Setup) {
+  expect across_gap(:outline, setup).length() == fit.real_gap(setup)
+  expect across_gap(:cutaway, setup).length() == fit.real_gap(setup)
+  expect across_gap(:screen, setup).length() == fit.apparent_gap(setup).abs()
+}
+
+test "the two ends never cling to the same landmark" {
+  marks = [Spot { x: 0.0, y: 0.0 }, Spot { x: 2.0, y: 0.0 }]
+  rough = Span { from: Spot { x: -1.0, y: 1.0 }, to: Spot { x: 0.5, y: 1.0 } }
+  expect rough.snapped(marks, 5.0).length() == 20
+  expect rough.snapped(marks, 0.5) == rough
+}
