@@ -13,6 +13,7 @@ import ./scenery { Shop }
 import ./shapes { Spot, line_through }
 import ./side { ShodFoot }
 import ./stage { Label, Stage }
+import ./tube { XRayTube }
 
 const screen_left = in_mm(screen_back)
 const screen_right = in_mm(screen_front)
@@ -89,16 +90,6 @@ view GapRays() {
       at={Spot { x: min((bone.x + nail.x) / 2.0, 235.0), y: screen_y - 27.0 }}
       words="Looks like {length_text(fit.apparent_gap(fitting.current))}"
     />
-  </g>
-}
-
-view XRayTube() {
-  <path class="stand" d="M{@focus.text()} V311 m-22,0 h44"/>
-  <g class="tube" class.lit={machine.is_on} transform="translate({@focus.text()})">
-    <rect class="terminals" x="-33" y="-5" width="66" height="10" rx="3"/>
-    <circle class="bulb" r="20"/>
-    <path class="electrodes" d="M-20,0 h9 M20,3 H5 M-2,6 l9,-9"/>
-    <circle class="spark" r="3"/>
   </g>
 }
 

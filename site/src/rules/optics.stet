@@ -19,6 +19,14 @@ pub data Tube { along: Along, depth: Depth }
 
 pub fn Tube.focus(self) -> Point { Point { x: @along * mm, y: 0, z: -@depth * mm } }
 
+// The tube stops at the ends of its travel.
+pub fn Tube.moved(self, forward: Int, down: Int) -> Tube {
+  Tube {
+    along: (@along + forward).clamp(least_along, most_along),
+    depth: (@depth + down).clamp(least_depth, most_depth),
+  }
+}
+
 // Where the ray through a point meets the screen.
 pub fn Tube.shadow(self, point: Point) -> Point {
   require 0 <= point.z <= screen_height
