@@ -1,4 +1,5 @@
 import ./panels/controls { Controls }
+import ./panels/ledger { Ledger }
 import ./panels/tools { Tools }
 import ./panels/wall { Wall }
 import ./pictures/cutaway { Cutaway }
@@ -22,6 +23,7 @@ view Page() {
         <Outline/>
       </div>
       <Tools/>
+      <Ledger/>
     </div>
   </main>
 }
