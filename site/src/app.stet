@@ -1,5 +1,6 @@
 import ./panels/controls { Controls }
 import ./panels/ledger { Ledger }
+import ./panels/thumb { Thumb }
 import ./panels/tools { Tools }
 import ./panels/wall { Wall }
 import ./pictures/cutaway { Cutaway }
@@ -24,6 +25,7 @@ view Page() {
       </div>
       <Tools/>
       <Ledger/>
+      <Thumb/>
     </div>
   </main>
 }

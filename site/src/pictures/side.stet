@@ -17,7 +17,7 @@ pub view ShodFoot(cap: List<Point>) {
   <path class="upper" d={upper}/>
   <path class="lining" d={upper}/>
   <g class="gap">
-    <rect x={toe.x} y={-sole - 14} width={toe.distance_to(end).to_fixed(1)} height="14"/>
+    <rect x={toe.x} y={-sole - 10} width={toe.distance_to(end).to_fixed(1)} height="10"/>
   </g>
   <Flesh/>
   <rect class="sole inked" x="-5" y={-sole} width={length + 10.0} height={sole} rx="2"/>

@@ -1,0 +1,21 @@
+section {
+  display: grid;
+  grid-template-columns: repeat(auto-fit, minmax(min(340px, 100%), 1fr));
+  overflow: hidden;
+}
+
+section > svg { width: 100%; height: 100%; cursor: pointer }
+.floor { fill: #3d9b84 }
+.skin { fill: #c98f66 }
+.crease, .thumbnail { fill: none; stroke: #8a5a3a; stroke-width: 0.5; stroke-linecap: round }
+.thumbnail { fill: #f0cdb8 }
+
+.words { display: grid; gap: 14px; align-content: center; justify-items: start; padding: 20px 28px }
+h2 { font-size: 1.6rem }
+.finding { min-height: 96px }
+.reading { display: flex; gap: 14px; align-items: center }
+.reading b { font-size: 2rem; font-variant-numeric: tabular-nums }
+
+@media (prefers-reduced-motion: no-preference) {
+  .hand, svg :global(:is(.upper, .lining)) { transition: 160ms ease-out }
+}

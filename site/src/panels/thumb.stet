@@ -1,0 +1,94 @@
+// The last panel, which measures the fit with no rays at all.
+import icons { Icon }
+import ../pictures/picture { from_side }
+import ../pictures/side { ShodFoot }
+import ../rules/fit { Verdict }
+import ../rules/press
+import ../rules/setup { Setup }
+import ../rules/shoe
+import ../rules/space { Point, length_text, mm }
+import ../state/fitting
+
+pub view Thumb() {
+  verdict = fit.true_verdict(fitting.current)
+
+  <section class="plaque" id="thumb">
+    <Pressing/>
+    <div class="words">
+      <h2>"Or you could use a thumb"</h2>
+      <p>
+        "Press on the end of the shoe and feel for the toe. A good fit leaves about a thumb’s width. "
+        "No sole or tube can fool it, and it never turns a tile."
+      </p>
+      <button class="primary" on.click={fitting.toggle_thumb()}>
+        <Icon name={icons.fingerprint_pattern}/>
+        if fitting.is_thumb_down { "Lift your thumb" } else { "Press with your thumb" }
+      </button>
+      <div class="finding" role="status">
+        if fitting.is_thumb_down {
+          <p class="reading">
+            <b>{length_text(fit.real_gap(fitting.current))}</b>
+            <span class="verdict verdict-{verdict.name}">{verdict.label}</span>
+          </p>
+          <p class="feeling">{knuckles(fitting.current)} {advice(verdict)}</p>
+        }
+      </div>
+    </div>
+  </section>
+}
+
+fn knuckles(setup: Setup) -> Text {
+  if setup.actual_curl() == 0 { return "Her toes are flat. " }
+  room = fit.room(setup)
+  laid_flat = if room < 0 {
+    "need {length_text(-room)} more shoe"
+  } else {
+    "leave {length_text(room)}"
+  }
+
+  "You can feel that her toes are bunched. Laid flat, they’d {laid_flat}. "
+}
+
+table advice(verdict: Verdict) -> Str {
+  :pinching => "“Ow,” she says. Fetch a bigger pair."
+  :snug     => "They’d do today, and hurt by spring."
+  :perfect  => "There it is: room to wiggle."
+  :loose    => "She’d walk right out of them. Fetch a smaller pair."
+}
+
+view Pressing() {
+  live cap = if fitting.is_thumb_down {
+    press.dented_cap(fitting.current)
+  } else {
+    shoe.toe_cap(fitting.current)
+  }
+
+  live pressed = press.thumb_tip(fitting.current).raised(2 * mm)
+  live tip = if fitting.is_thumb_down {
+    @pressed
+  } else {
+    Point { ..@pressed, z: fitting.current.insole() + 40 * mm }
+  }
+
+  <svg
+    viewBox="95 {-fitting.current.sole - 78} 150 104"
+    role="img"
+    aria-label="A thumb over the end of the shoe"
+    on.click={fitting.toggle_thumb()}
+  >
+    <rect x="0" y="-150" width="340" height="150" fill="url(#pink-tiles)"/>
+    <rect class="floor" x="0" width="340" height="80"/>
+    <ShodFoot cap={@cap}/>
+    <g class="hand" transform="translate({from_side(@tip).text()})">
+      <path
+        class="skin inked"
+        d="M-7.5,-9 C-7.5,3 7.5,3 7.5,-9 C7.5,-18 8,-27 14,-33 C24,-30 50,-28 58,-40 L70,-110 H4 C0,-70 -14,-52 -9,-30 C-8,-22 -7.5,-16 -7.5,-9 Z"
+      />
+      <path
+        class="crease"
+        d="M-4,-21 q4,-1.5 8,0 M-4,-24 q4,-1.5 8,0 M14,-33 q0,-9 4,-16 M27,-31 l3,-16 M39,-31.5 l3,-15 M50,-34 l2,-13"
+      />
+      <path class="thumbnail" d="M-4.5,-12 q4.5,-3 9,0 v6 c0,5.5 -9,5.5 -9,0 Z"/>
+    </g>
+  </svg>
+}
