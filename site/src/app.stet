@@ -1,3 +1,4 @@
+import ./panels/challenges { Challenges }
 import ./panels/controls { Controls }
 import ./panels/ledger { Ledger }
 import ./panels/thumb { Thumb }
@@ -16,6 +17,7 @@ view Page() {
       </hgroup>
       <Wall/>
     </header>
+    <Challenges/>
     <Controls/>
     <div class="exhibits">
       <div class="pictures">
