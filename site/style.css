@@ -56,6 +56,8 @@ h2 { font-family: var(--font-heading); font-style: italic; font-weight: 700; let
   vector-effect: non-scaling-stroke;
 }
 
+main { --secondary: var(--pale-mint); --muted: var(--pale-mint); --accent: var(--mint) }
+
 .verdict {
   padding: 1px 10px;
   border: 1.5px solid var(--ink);

@@ -27,3 +27,6 @@ hgroup p { color: var(--ink) }
 .exhibits { display: grid; grid-template-columns: minmax(0, 1fr); gap: 12px }
 .pictures { display: grid; grid-template-columns: minmax(0, 394fr) minmax(0, 602fr); gap: 12px }
 .pictures :global(#cutaway) { grid-row: span 2 }
+
+footer { display: flex; flex-wrap: wrap; gap: 10px 36px; padding: 16px 24px; font-size: 0.92rem }
+footer p { flex: 1 1 260px }

@@ -28,6 +28,22 @@ view Page() {
       <Tools/>
       <Ledger/>
       <Thumb/>
+      <History/>
     </div>
   </main>
+}
+
+view History() {
+  <footer class="plaque">
+    <p>
+      <b>"These machines were real. "</b>
+      "Thousands stood in shoe shops from the 1920s, and children lined up to watch their toes "
+      "wiggle. In 1957 Pennsylvania became the first American state to ban them."
+    </p>
+    <p>
+      <b>"This one is a model. "</b>
+      "Its rays are straight and its ruler is true, but its dimensions and its glimmers are "
+      "made up, and the leg casts no shadow."
+    </p>
+  </footer>
 }

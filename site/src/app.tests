@@ -7,7 +7,7 @@ test "the sliders show their settings, and the outline shows the real gap" {
   tab = open_shop()
   rig(tab)
   expect words(tab, "#controls .name b") == "9½ · 182 mm | 20 mm | 100 mm | 200 mm | 30%"
-  expect words(tab, "#outline .gap") == "Really 5.0 mm"
+  expect words(tab, "#outline .gap") == "Really 5.0 mm, toes curled"
   expect words(tab, "#outline .verdict") == "Pinching"
   expect stripe(tab, "outline") == ("177", "5.0")
   expect drawn(tab, "#outline .nails circle:first-child", "cx") == "182"
@@ -18,7 +18,8 @@ test "the sliders show their settings, and the outline shows the real gap" {
 test "a short shoe forces the toes to curl, and a longer one lets them go" {
   tab = open_shop()
   tab.type("Shoe size", "17")
-  expect tab.is_visible("forced to 60%") and words(tab, "#outline .gap") == "Really 0.0 mm"
+  expect tab.is_visible("forced to 60%")
+    and words(tab, "#outline .gap") == "Really 0.0 mm, toes curled"
   tab.type("Shoe size", "22")
   expect tab.is_visible("0%") and words(tab, "#outline .gap") == "Really 14.0 mm"
   expect words(tab, "#outline .verdict") == "Perfect fit"

@@ -35,7 +35,7 @@ fn story(bone: Bone, tube: Tube) -> Text {
   tip = bone.tip()
   shift = tube.shadow(tip).x - tip.x
   side = if shift < 0 { "behind" } else { "ahead of" }
-  "From the tube (✚), its shadow lands {length_text(shift.abs())} {side} it. "
-    + "It’s spread {tube.magnification(tip.z).to_fixed(2)}×, "
-    + "and the nails {tube.magnification(nail_height).to_fixed(2)}×."
+  "Its shadow lands {length_text(shift.abs())} {side} it. "
+    + "It spreads {tube.magnification(tip.z).to_fixed(2)}× from the tube (✚), "
+    + "but the nails spread {tube.magnification(nail_height).to_fixed(2)}×."
 }

@@ -6,6 +6,7 @@ section {
 
 section > svg { width: 100%; height: 100%; cursor: pointer }
 .floor { fill: #3d9b84 }
+.cuff { fill: white }
 .skin { fill: #c98f66 }
 .crease, .thumbnail { fill: none; stroke: #8a5a3a; stroke-width: 0.5; stroke-linecap: round }
 .thumbnail { fill: #f0cdb8 }

@@ -67,11 +67,11 @@ view Pressing() {
   live tip = if fitting.is_thumb_down {
     @pressed
   } else {
-    Point { ..@pressed, z: fitting.current.insole() + 40 * mm }
+    Point { ..@pressed, z: fitting.current.insole() + 38 * mm }
   }
 
   <svg
-    viewBox="95 {-fitting.current.sole - 78} 150 104"
+    viewBox="85 {-fitting.current.sole - 98} 170 124"
     role="img"
     aria-label="A thumb over the end of the shoe"
     on.click={fitting.toggle_thumb()}
@@ -79,16 +79,27 @@ view Pressing() {
     <rect x="0" y="-150" width="340" height="150" fill="url(#pink-tiles)"/>
     <rect class="floor" x="0" width="340" height="80"/>
     <ShodFoot cap={@cap}/>
-    <g class="hand" transform="translate({from_side(@tip).text()})">
-      <path
-        class="skin inked"
-        d="M-7.5,-9 C-7.5,3 7.5,3 7.5,-9 C7.5,-18 8,-27 14,-33 C24,-30 50,-28 58,-40 L70,-110 H4 C0,-70 -14,-52 -9,-30 C-8,-22 -7.5,-16 -7.5,-9 Z"
-      />
-      <path
-        class="crease"
-        d="M-4,-21 q4,-1.5 8,0 M-4,-24 q4,-1.5 8,0 M14,-33 q0,-9 4,-16 M27,-31 l3,-16 M39,-31.5 l3,-15 M50,-34 l2,-13"
-      />
-      <path class="thumbnail" d="M-4.5,-12 q4.5,-3 9,0 v6 c0,5.5 -9,5.5 -9,0 Z"/>
-    </g>
+    <g class="hand" transform="translate({from_side(@tip).text()})"><Hand/></g>
   </svg>
+}
+
+// A fist with its thumb down, whose tip is at the origin.
+view Hand() {
+  <path
+    class="skin inked"
+    d="M-7.5,-9 C-7.5,3 7.5,3 7.5,-9 C7.5,-20 8,-28 12,-36 L10,-86 C-10,-90 -24,-86 -44,-90 L-52,-54 C-30,-48 -8,-44 -7.5,-9 Z"
+  />
+  for finger in reverse 0..4 {
+    <rect
+      class="skin inked"
+      x={2 + finger}
+      y={-47 - 13 * finger}
+      width={38 - 3 * finger}
+      height="14"
+      rx="7"
+    />
+  }
+  <path class="cuff inked" d="M-36,-98 L-46,-47 L-150,-62 V-140 Z M-52,-104 L-61,-49"/>
+  <path class="crease" d="M-4,-20 q4,-1.5 8,0 M-4,-23 q4,-1.5 8,0"/>
+  <path class="thumbnail" d="M-4.5,-12 q4.5,-3 9,0 v6 c0,5.5 -9,5.5 -9,0 Z"/>
 }

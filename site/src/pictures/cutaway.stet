@@ -103,5 +103,9 @@ view Names() {
     at={Spot { x: nail.x + 42.0 * pixel, y: 5.0 + 15.0 * pixel }}
     words="Front nail"
   />
-  <Label picture={:cutaway} at={Spot { x: @focus.x - 78.0, y: @focus.y + 5.0 }} words="X-ray tube"/>
+  <Label
+    picture={:cutaway}
+    at={Spot { x: @focus.x - 86.0, y: @focus.y + 5.0 }}
+    words="Drag the tube"
+  />
 }

@@ -17,7 +17,7 @@ test "a thick sole lifts the foot and leaves the nails where they were" {
   rig(tab)
   expect drawn(tab, "#cutaway .sole", "height") == "20"
   expect drawn(tab, "#cutaway [data-toe=big]", "d").ends_with("L168.5,-28.5")
-  expect drawn(tab, "#cutaway .nails circle:first-child", "cy") == "-1"
+  expect drawn(tab, "#cutaway .nail.front", "d").starts_with("M182.0,-1.0 ")
 }
 
 test "there are rays only while the beam is on" {

@@ -1,5 +1,7 @@
 // The foot and the shoe from above, at their true size.
 import ../rules/fit
+import ../rules/setup { Setup }
+import ../rules/space { length_text }
 import ../state/fitting
 import ./parts { Bones, Footprint, Nails, Tiles, shoe_path }
 import ./ray { Ray }
@@ -12,9 +14,15 @@ pub view Outline() {
     <path class="upper" d={shoe_path(:outline, fitting.current)}/>
     <path class="insole" d={shoe_path(:outline, fitting.current)}/>
     <Footprint picture={:outline}/>
-    <GapStripe picture={:outline} words="Really" length={fit.real_gap(fitting.current)}/>
+    <GapStripe picture={:outline} words={gap_words(fitting.current)}/>
     <Nails picture={:outline}/>
     <Bones picture={:outline}/>
     <Ray picture={:outline}/>
   </Stage>
+}
+
+// Curling can open a wide gap in a shoe that pinches, which would be puzzling if it weren't said.
+fn gap_words(setup: Setup) -> Text {
+  curled = if setup.actual_curl() > 0 { ", toes curled" } else { "" }
+  "Really {length_text(fit.real_gap(setup))}{curled}"
 }

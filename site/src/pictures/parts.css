@@ -12,7 +12,6 @@
 .flesh-edge { fill: none; stroke: #7c4a33; stroke-width: 1.2 }
 .flesh { fill: var(--skin) }
 .nails { fill: var(--ink) }
-.nails-cutaway { fill: white }
 
 /* From the side the toes overlap, so the small ones are fainter than the one that's measured. */
 .bones-cutaway .lesser { opacity: 0.35 }

@@ -15,7 +15,8 @@ test "a bone that's touched in one picture is followed through all three" {
   expect drawn(tab, "#screen .ray .line", "d") == "M100.0,0.0 L173.0,0.0 L192.6,0.0"
   expect drawn(tab, "#outline .ray .at-bone", "cx") == "173"
   expect words(tab, "#ray-story")
-    == "From the tube (✚), its shadow lands 19.6 mm ahead of it. It’s spread 1.27×, and the nails 1.44×."
+    == "Its shadow lands 19.6 mm ahead of it. "
+      + "It spreads 1.27× from the tube (✚), but the nails spread 1.44×."
 }
 
 test "a bone behind the tube throws its shadow backward" {

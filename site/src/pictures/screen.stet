@@ -1,6 +1,7 @@
 // The glowing screen, which shows only shadows, and those only while the beam is on.
 import icons { Icon }
 import ../rules/fit
+import ../rules/space { length_text }
 import ../state/fitting
 import ../state/machine
 import ./parts { Bones, Footprint, Nails, Tiles, shoe_path }
@@ -42,7 +43,10 @@ view Shadows() {
     <ellipse cx="125" cy="24" rx="270" ry="125" fill="url(#phosphor)"/>
     <path class="sole" d={shoe_path(:screen, fitting.current)}/>
     <Footprint picture={:screen}/>
-    <GapStripe picture={:screen} words="Looks like" length={fit.apparent_gap(fitting.current)}/>
+    <GapStripe
+      picture={:screen}
+      words="Looks like {length_text(fit.apparent_gap(fitting.current))}"
+    />
     <Nails picture={:screen}/>
     <Bones picture={:screen}/>
     <Ray picture={:screen}/>

@@ -4,4 +4,4 @@
 .gap { fill: var(--deep-mint); opacity: 0.75 }
 .flesh-edge { fill: none; stroke: #7c4a33; stroke-width: 1.2 }
 .flesh { fill: var(--skin) }
-.spike { fill: white }
+.nail { stroke: white; stroke-width: 1; stroke-linecap: round }

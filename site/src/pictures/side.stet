@@ -2,7 +2,7 @@
 import ../rules/shoe
 import ../rules/space { Point, in_mm }
 import ../state/fitting
-import ./parts { Nails, ToeFlesh }
+import ./parts { ToeFlesh }
 import ./picture { Picture, from_side }
 import ./shapes { line_through }
 
@@ -21,10 +21,11 @@ pub view ShodFoot(cap: List<Point>) {
   </g>
   <Flesh/>
   <rect class="sole inked" x="-5" y={-sole} width={length + 10.0} height={sole} rx="2"/>
-  for i, nail in shoe.nails(fitting.current) key i {
-    <path class="spike" d="M{from_side(nail).text()} m-0.8,0 l0.8,-3 l0.8,3"/>
+
+  // The nails on the far side of the sole are hidden.
+  for i, nail in shoe.nails(fitting.current).filter(nail => nail.y >= 0) key i {
+    <path class="nail" class.front={i == 0} d="M{from_side(nail).text()} v-2.6 m-1.2,2.6 h2.4"/>
   }
-  <Nails picture={:cutaway}/>
 }
 
 const foot_and_shin = "M14,0 C4,0 1,-8 1,-17 C1,-34 13,-44 13,-66 L9,-111 H70 L65,-76"

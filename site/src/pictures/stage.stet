@@ -1,6 +1,5 @@
 // The frame that each of the three pictures is drawn in, with its title and its gap.
 import ../rules/fit { Verdict }
-import ../rules/space { length_text }
 import ../state/fitting
 import ../state/measuring
 import ../state/viewing
@@ -42,7 +41,7 @@ pub view Label(picture: Picture, at: Spot, words: Str) {
 }
 
 // A stripe down a picture from above, which is as wide as the gap.
-pub view GapStripe(picture: Picture, words: Str, length: Int) {
+pub view GapStripe(picture: Picture, words: Str) {
   frame = viewing.frame(picture)
   pixel = viewing.pixel(picture)
   (back, front) = picture.gap(fitting.current)
@@ -59,7 +58,7 @@ pub view GapStripe(picture: Picture, words: Str, length: Int) {
     <Label
       picture={picture}
       at={Spot { x: (back.x + front.x) / 2.0, y: top - 6.0 * pixel }}
-      words="{words} {length_text(length)}"
+      words={words}
     />
   </g>
 }

@@ -27,8 +27,8 @@ pub data Ball { center: Point, radius: Int }
 
 // The seven knobbly bones at the back of the foot.
 pub table Tarsal | label: Str         | back: Ball               | front: Ball {
-  heel           | "Heel bone"        | ball(175, 100, 175, 125) | ball(450, 220, 220, 100)
   ankle          | "Ankle bone"       | ball(370, 50, 420, 105)  | ball(520, 20, 390, 85)
+  heel           | "Heel bone"        | ball(175, 100, 175, 125) | ball(450, 220, 220, 100)
   navicular      | "Navicular"        | ball(665, -10, 340, 55)  | ball(660, 130, 400, 50)
   cuboid         | "Cuboid"           | ball(630, 285, 200, 72)  | ball(705, 290, 210, 68)
   inner_wedge    | "Inner cuneiform"  | ball(785, -5, 300, 58)   | ball(825, 0, 300, 58)
