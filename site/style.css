@@ -72,3 +72,8 @@ main { --secondary: var(--pale-mint); --muted: var(--pale-mint); --accent: var(-
 .verdict-snug { background: #ffdfae }
 .verdict-perfect { background: var(--deep-mint); color: white }
 .verdict-loose { background: #d3e6fb }
+
+/* Whatever gets the focus is scrolled clear of the tray of controls. */
+@media (width < 1000px) {
+  html { scroll-padding-bottom: 170px }
+}

@@ -36,3 +36,19 @@ test "the small toes wiggle until they're told to stop" {
   wait(400ms)
   expect drawn(tab, toe, "d") == still
 }
+
+test "the page fits a phone, where the controls stay in view" {
+  tab = open_shop()
+  tab.resize(375, 700)
+  tab.click("Look inside the shoe")
+  tab.click("Press with your thumb")
+  expect not tab.overflows_horizontally(css("html"))
+  expect not tab.overflows_horizontally(css("#controls"))
+  tray = tab.bounding_box(css("#controls"))
+  expect tray.height < 170.0 and tray.y + tray.height <= 700.0
+}
+
+test "random use breaks nothing" {
+  set_time_limit(120s)
+  open_shop().run_random_steps(40)
+}

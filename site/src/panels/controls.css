@@ -3,9 +3,9 @@ section {
   top: 12px;
   z-index: 2;
   display: grid;
-  gap: 14px;
+  gap: 21px;
   align-self: start;
-  padding: 14px;
+  padding: 16px 14px;
 }
 
 .slider { display: grid; gap: 2px }
@@ -26,3 +26,24 @@ section {
 }
 
 #beam.lit { background-color: var(--deep-lilac); box-shadow: 0 0 16px #a678ea }
+
+/* In a narrow window, the controls are a tray that stays at the bottom. */
+@media (width < 1000px) {
+  section {
+    inset: auto auto 4px;
+    order: 1;
+    grid-template-columns: repeat(auto-fit, minmax(155px, 1fr));
+    gap: 2px 14px;
+    align-self: stretch;
+    padding: 8px 12px 4px;
+  }
+
+  .slider { gap: 0; font-size: 0.8rem }
+  .ends { display: none }
+  #beam { height: 36px; font-size: 0.8rem }
+}
+
+/* A phone that's on its side has no room to spare for them. */
+@media (height < 540px) {
+  section { position: static; order: 0 }
+}

@@ -58,15 +58,6 @@ pub view Controls() {
       ends={("flat", "scrunched")}
       on.slide={change_to(Setup { ..fitting.current, curl: value })}
     />
-    <label class="wiggle">
-      <input
-        type="checkbox"
-        role="switch"
-        checked={fitting.is_wiggling}
-        on.change={fitting.set_wiggling(checked)}
-      />
-      "Wiggle"
-    </label>
   </section>
 }
 

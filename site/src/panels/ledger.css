@@ -26,3 +26,9 @@ svg { width: 100%; height: 46px }
 
 .cause-real, .cause-apparent { border-top: 1.5px solid var(--ink); background: #17403a0d }
 :is(.cause-real, .cause-apparent) .title { padding-left: 8px; font: italic 700 1.15rem var(--font-heading) }
+
+@media (width < 640px) {
+  section { padding: 14px }
+  li { grid-template-columns: minmax(0, 1fr) auto; padding: 6px 0 }
+  svg { grid-area: 2 / 1 / auto / -1; height: 24px }
+}

@@ -4,6 +4,7 @@ import ../pictures/camera { Zoom }
 import ../state/measuring
 import ../state/viewing
 import ./bone_picker { BonePicker }
+import ../state/fitting
 
 pub view Tools() {
   <section class="plaque" id="tools" aria-label="Tools">
@@ -17,6 +18,15 @@ pub view Tools() {
     <button aria-pressed={measuring.is_out} on.click={measuring.toggle()}>
       <Icon name={icons.ruler}/>"Ruler"
     </button>
+    <label>
+      <input
+        type="checkbox"
+        role="switch"
+        checked={fitting.is_wiggling}
+        on.change={fitting.set_wiggling(checked)}
+      />
+      "Wiggle"
+    </label>
     <BonePicker/>
     if measuring.is_out {
       <p>

@@ -27,3 +27,8 @@ section { display: grid; grid-template-columns: minmax(0, 1fr) 216px; overflow: 
 .total { color: var(--deep-lilac); font-size: 1rem }
 .total b { font-size: 1.7rem; font-variant-numeric: tabular-nums }
 .rate { color: var(--soft-ink) }
+
+@media (width < 640px) {
+  section { grid-template-columns: minmax(0, 1fr) 200px }
+  .tiles { grid-template-columns: repeat(20, 1fr); gap: 1px }
+}

@@ -53,3 +53,8 @@ svg { display: block; width: 100%; user-select: none }
 .gap { pointer-events: none }
 .gap rect { fill: var(--gap); opacity: 0.6 }
 .gap path { fill: none; stroke: var(--gap); stroke-width: 1px; vector-effect: non-scaling-stroke }
+
+/* On a phone these two pictures are drawn at little over half their usual size. */
+@media (width < 640px) {
+  figure:not(.stage-cutaway) .label { font-size: 19px }
+}
