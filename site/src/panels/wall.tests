@@ -76,3 +76,13 @@ test "a full wall takes a darker coat" {
   expect total(tab) == "103.00" and tiles_styled(tab, "opacity: 1;") == 100
   expect tiles_styled(tab, "74%") == 97 and tiles_styled(tab, "64%") == 3
 }
+
+test "the count doesn't fall when the saved one does" {
+  tab = open_lit_shop()
+  wait(950ms)
+  tab.store(:local, "exposure", each(`{"sparks":0}`, "damaged"))
+  expect total(tab) == "0.34"
+  wait(1s)
+  tab.reload()
+  expect total(tab) == "0.68"
+}

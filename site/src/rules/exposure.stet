@@ -21,7 +21,7 @@ pub proof fn nearer_costs_more(near: Depth, far: Depth) {
   claim sparks_per_pulse(near) >= sparks_per_pulse(far)
 }
 
-// No other file can write `sparks`, and `pulse` is the only thing here that does.
+// No other file can write `sparks`, and only `pulse` and `catch_up` do here.
 pub type Exposure { pub readonly sparks: Size }
 pub Exposure is Json
 
@@ -32,6 +32,13 @@ pub fn Exposure.pulse(edit self, beam: Beam, depth: Depth) {
   claim (@sparks > old @sparks) == (beam == :on)
 
   if beam == :on { @sparks += sparks_per_pulse(depth) }
+}
+
+// Takes in a count from elsewhere, such as another tab, unless it's lower.
+pub fn Exposure.catch_up(edit self, other: Exposure) {
+  claim @sparks == max(old @sparks, other.sparks)
+
+  if other.sparks > @sparks { @sparks = other.sparks }
 }
 
 // The sparks that the tile with this place in the order has taken. The tiles take a glimmer each

@@ -6,9 +6,10 @@ import ./fitting
 pub var beam = Beam.off
 pub live is_on = @beam == :on
 
-// It's saved, since even a reload mustn't lower it.
+// It's saved, since even a reload mustn't lower it. The page keeps its own count too, in case the
+// saved one is erased.
 live saved = storage.slot("exposure", Exposure())
-pub live spent = @saved.value
+pub var spent = @saved.value
 
 pub fn switch_beam(to: Beam) { @beam = to }
 
@@ -17,10 +18,20 @@ task fire_pulses {
   run while @is_on
 
   loop {
-    (state, depth) = (@beam, fitting.current.tube.depth)
-    @saved.change(it => it.pulse(state, depth))
+    (seen, state, depth) = (@spent, @beam, fitting.current.tube.depth)
+    @saved.change(it => {
+      it.catch_up(seen)
+      it.pulse(state, depth)
+    })
+
     await sleep(1s / pulses_per_second)
   }
+}
+
+task follow_saved_count {
+  restart on @saved.value
+
+  @spent.catch_up(@saved.value)
 }
 
 // Nobody can be looking at a hidden tab.
