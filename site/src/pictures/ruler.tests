@@ -69,3 +69,10 @@ test "a second finger is ignored, and an interrupted drag is undone" {
   tab.cancel_touch()
   expect reading(tab, "outline") == "Ruler: 5.0 mm"
 }
+
+test "with the beam off there are no shadows to cling to" {
+  tab = open_with_ruler()
+  tab.click("Switch the beam off")
+  measure(tab, "cutaway", (190.0, -90.0), (221.0, -90.0))
+  expect reading(tab, "cutaway") == "Ruler: 31.0 mm"
+}

@@ -1,4 +1,5 @@
 // What the ruler measures. It knows only the picture, so it's a check on the printed figures.
+import ../rules/exposure { Beam }
 import ../rules/setup { Setup }
 import ../rules/space { mm, nearest }
 import ../rules/shoe
@@ -15,9 +16,10 @@ pub fn across_gap(picture: Picture, setup: Setup) -> Span {
 }
 
 // The places in a picture that the ruler's ends cling to.
-pub fn landmarks(picture: Picture, setup: Setup) -> List<Spot> {
+pub fn landmarks(picture: Picture, setup: Setup, beam: Beam) -> List<Spot> {
   tube = setup.tube
   (back, front) = picture.gap(setup)
+  if picture == :cutaway and beam == :off { return [back, front] }
   others = if picture == :cutaway {
     [setup.bone_tip(), setup.front_nail()].map(point => from_side(tube.shadow(point)))
   } else {
