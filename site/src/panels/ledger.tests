@@ -12,6 +12,7 @@ test "the causes add up to the gap on the screen, and their bars lie end to end"
   widths = Cause.all.map(cause => drawn(tab, ".cause-{cause.name} .bar", "width"))
   expect starts == ["0", "20", "0", "50", "90", "115", "0"]
   expect widths == ["20", "30", "50", "40", "25", "142", "257"]
+  expect ["x", "width"].map(name => drawn(tab, ".cause-apparent .perfect", name)) == ["120", "60"]
 }
 
 test "low nails take room away when the tube is past the toes" {

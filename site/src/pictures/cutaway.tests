@@ -8,6 +8,8 @@ test "the cutaway shows the same two gaps as the other pictures" {
   rig(tab)
   expect drawn(tab, "#cutaway .wedge", "d") == "M192.6,-90.0 L100.0,200.0 L218.3,-90.0"
   expect words(tab, "#cutaway .gap-rays") == "Looks like 25.7 mm"
+  expect drawn(tab, "#cutaway .gap-mark", "d") == "M192.6,-90.0 v-22 H218.3 v22"
+  expect tab.count(css("#cutaway .bone-mark[d*='H192.6 ']")) == 1
   expect stripe(tab, "cutaway") == ("177", "5.0")
   expect drawn(tab, "#cutaway .tube", "transform") == "translate(100.0,200.0)"
 }

@@ -14,6 +14,7 @@ test "a bone that's touched in one picture is followed through all three" {
   expect drawn(tab, "#cutaway .ray .line", "d") == "M100.0,200.0 L173.0,-28.5 L192.6,-90.0"
   expect drawn(tab, "#screen .ray .line", "d") == "M100.0,0.0 L173.0,0.0 L192.6,0.0"
   expect drawn(tab, "#outline .ray .at-bone", "cx") == "173"
+  expect drawn(tab, "#outline .cross", "transform").starts_with("translate(100.0,0.0)")
   expect words(tab, "#ray-story")
     == "Its shadow lands 19.6 mm ahead of it. "
       + "It spreads 1.27× from the tube (✚), but the nails spread 1.44×."

@@ -26,6 +26,9 @@ test "the ruler starts on each gap and follows it, but can't read a dark screen"
   expect words(tab, ".ruler .label") == "Ruler: 5.0 mm | Ruler: 25.7 mm | Ruler: 5.0 mm"
   expect drawn(tab, "#screen .ruler g", "transform") == "translate(192.6,0.0) rotate(0.0)"
   expect drawn(tab, "#screen .jaws", "d").contains("H25.7")
+  ticks = drawn(tab, "#screen .ticks", "d")
+  expect ticks.replace(",0 v6.00", "").replace(",0 v4.20", "") == "M0 M5 M10 M15 M20 M25 M30 "
+  expect words(tab, "#screen .ruler text[transform^='translate(20 ']") == "20"
   tab.type("Shoe size", "20")
   tab.click("Switch the beam off")
   expect words(tab, ".ruler .label") == "Ruler: 9.0 mm | Ruler: 9.0 mm"

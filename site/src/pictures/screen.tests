@@ -20,6 +20,7 @@ test "the shadows are drawn where the worked example puts them" {
   expect words(tab, "#screen .verdict") == "Too big"
   expect stripe(tab, "screen") == ("192.6", "25.7")
   expect drawn(tab, "#screen .nails circle:first-child", "cx") == "218.3"
+  expect drawn(tab, "#screen .sole", "d").starts_with("M218.3,0.0 ")
 
   // The bone ends in a half circle about 186.9, whose radius of 5.7 takes it to the stripe.
   bone = drawn(tab, "#screen [data-bone='Big toe, tip bone']", "d")
