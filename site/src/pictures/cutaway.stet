@@ -5,6 +5,7 @@ import ../rules/shoe
 import ../rules/space { Point, in_mm, length_text }
 import ../state/fitting
 import ../state/machine
+import ../state/measuring
 import ../state/viewing
 import ./parts { Bones }
 import ./picture { from_side }
@@ -38,7 +39,7 @@ pub view Cutaway() {
     </g>
     <Ray picture={:cutaway}/>
     <XRayTube/>
-    if viewing.zoom != :shop { <Names/> }
+    if viewing.zoom != :shop and not measuring.is_out { <Names/> }
   </Stage>
 }
 

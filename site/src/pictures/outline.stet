@@ -14,8 +14,8 @@ pub view Outline() {
     <path class="upper" d={shoe_path(:outline, fitting.current)}/>
     <path class="insole" d={shoe_path(:outline, fitting.current)}/>
     <Footprint picture={:outline}/>
-    <GapStripe picture={:outline} words={gap_words(fitting.current)}/>
     <Nails picture={:outline}/>
+    <GapStripe picture={:outline} words={gap_words(fitting.current)}/>
     <Bones picture={:outline}/>
     <Ray picture={:outline}/>
   </Stage>

@@ -41,7 +41,7 @@ svg { display: block; width: 100%; user-select: none }
 .label {
   fill: var(--words);
   stroke: var(--halo);
-  stroke-width: 3.5px;
+  stroke-width: 5px;
   stroke-linejoin: round;
   paint-order: stroke;
   font-size: 13px;
