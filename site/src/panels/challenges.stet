@@ -1,17 +1,21 @@
 // The challenge that's being tried, and those that have been won.
 import icons { Icon }
+import json { Json }
 import storage
 import widgets/tabs
 import ../rules/challenge { Challenge }
 import ../state/fitting
 import ../state/machine
 
+data Progress { won: List<Challenge> = [] }
+Progress is Json
+
 var current = Challenge.perfect_lie
-live won = storage.slot("challenges-won", List<Text>())
+live progress = storage.slot("progress", Progress {})
 live is_met = @current.is_met(fitting.current, machine.beam, fitting.is_thumb_down)
 live next = Challenge.all.first_where(it => not is_won(it))
 
-fn is_won(which: Challenge) -> Bool { @won.value.has(which.name) }
+fn is_won(which: Challenge) -> Bool { @progress.value.won.has(which) }
 
 // The answer has to be held for a moment, so that sweeping a slider past it doesn't count.
 task award {
@@ -19,8 +23,8 @@ task award {
   restart on @current
 
   await sleep(600ms)
-  name = @current.name
-  @won.change(names => names.push(name))
+  earned = @current
+  @progress.change(it => it.won.push(earned))
 }
 
 pub view Challenges() {

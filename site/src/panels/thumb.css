@@ -4,7 +4,8 @@ section {
   overflow: hidden;
 }
 
-section > svg { width: 100%; height: 100%; cursor: pointer }
+.picture { display: block; padding: 0; border-radius: 0; outline-offset: -4px; cursor: pointer }
+.picture svg { display: block; width: 100%; height: 100% }
 .floor { fill: #3d9b84 }
 .cuff { fill: white }
 .skin { fill: #c98f66 }

@@ -13,7 +13,13 @@ pub view Thumb() {
   verdict = fit.true_verdict(fitting.current)
 
   <section class="plaque" id="thumb">
-    <Pressing/>
+    <button
+      class="plain picture"
+      aria-pressed={fitting.is_thumb_down}
+      on.click={fitting.toggle_thumb()}
+    >
+      <Pressing/>
+    </button>
     <div class="words">
       <h2>"Or you could use a thumb"</h2>
       <p>
@@ -74,7 +80,6 @@ view Pressing() {
     viewBox="85 {-fitting.current.sole - 98} 170 124"
     role="img"
     aria-label="A thumb over the end of the shoe"
-    on.click={fitting.toggle_thumb()}
   >
     <rect x="0" y="-150" width="340" height="150" fill="url(#pink-tiles)"/>
     <rect class="floor" x="0" width="340" height="80"/>

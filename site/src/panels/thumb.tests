@@ -16,7 +16,7 @@ test "the thumb finds the real gap, notices curled toes, and costs nothing" {
 
 test "a perfect gap that’s made by curling doesn’t fool the thumb" {
   tab = open_shop()
-  tab.click("Press with your thumb")
+  tab.click(css("#thumb .picture"))
   tab.type("Toe curl", "100")
   expect words(tab, "#thumb .reading > *") == "12.0 mm | Pinching"
   tab.type("Shoe size", "17")
