@@ -86,3 +86,65 @@ test "the count doesn't fall when the saved one does" {
   tab.reload()
   expect total(tab) == "0.68"
 }
+
+// Each second at the usual depth is ten pulses of 34 sparks.
+fn look(tab: BrowserTab, seconds: Int) {
+  tab.click("Switch the beam on")
+  wait(1s * seconds - 50ms)
+  tab.click("Switch the beam off")
+}
+
+test "a count that couldn't be saved is saved once there's room, with the beam off" {
+  tab = open_shop()
+  look(tab, 1)
+  tab.set_storage_full(true)
+  look(tab, 3)
+  wait(5s)
+  expect total(tab) == "1.36" and tab.stored(:local, "exposure") == `{"sparks":340}`
+  tab.set_storage_full(false)
+  wait(1s)
+  expect tab.stored(:local, "exposure") == `{"sparks":1360}`
+  tab.reload()
+  expect total(tab) == "1.36"
+}
+
+test "a saved count that's lowered, damaged or erased is put back, with the beam off" {
+  tab = open_shop()
+  look(tab, 3)
+  for spoiled in [some(`{"sparks":100}`), some("damaged"), none, some(`{"sparks":-1}`)] {
+    tab.store(:local, "exposure", spoiled)
+    expect total(tab) == "1.02" and tab.stored(:local, "exposure") == `{"sparks":1020}`
+  }
+
+  tab.reload()
+  expect total(tab) == "1.02"
+}
+
+test "a saved count that's lowered while the storage is full is put back later" {
+  tab = open_shop()
+  look(tab, 3)
+  tab.set_storage_full(true)
+  tab.store(:local, "exposure", `{"sparks":100}`)
+  wait(3s)
+  tab.set_storage_full(false)
+  wait(1s)
+  expect total(tab) == "1.02" and tab.stored(:local, "exposure") == `{"sparks":1020}`
+}
+
+test "a reload just after the storage is freed loses nothing" {
+  tab = open_shop()
+  tab.set_storage_full(true)
+  look(tab, 3)
+  tab.set_storage_full(false)
+  tab.reload()
+  expect total(tab) == "1.02"
+}
+
+test "a lowered count that the page never heard of is put back as it closes" {
+  tab = open_shop()
+  look(tab, 3)
+  if each(false, true) { tab.hide() }
+  tab.store(:local, "exposure", `{"sparks":100}`, is_heard: false)
+  tab.close()
+  expect total(open_shop()) == "1.02"
+}
