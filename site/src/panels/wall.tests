@@ -120,11 +120,12 @@ test "a saved count that's lowered, damaged or erased is put back, with the beam
   expect total(tab) == "1.02"
 }
 
-test "a saved count that's lowered while the storage is full is put back later" {
+test "a saved count that's spoiled while the storage is full is put back later" {
   tab = open_shop()
   look(tab, 3)
   tab.set_storage_full(true)
-  tab.store(:local, "exposure", `{"sparks":100}`)
+  tab.store(:local, "exposure", each(`{"sparks":100}`, "damaged"))
+  tab.store(:local, "exposure", each(some(`{"sparks":100}`), some(`{"sparks":0}`), none))
   wait(3s)
   tab.set_storage_full(false)
   wait(1s)
@@ -140,11 +141,39 @@ test "a reload just after the storage is freed loses nothing" {
   expect total(tab) == "1.02"
 }
 
-test "a lowered count that the page never heard of is put back as it closes" {
+test "a lowered count that the page never heard of is put back in a second, or as it closes" {
   tab = open_shop()
   look(tab, 3)
   if each(false, true) { tab.hide() }
   tab.store(:local, "exposure", `{"sparks":100}`, is_heard: false)
-  tab.close()
+  if each(false, true) { wait(1s) } else { tab.close() }
   expect total(open_shop()) == "1.02"
+}
+
+test "a late save doesn't replace a higher count that another tab has saved" {
+  tab = open_shop()
+  tab.set_storage_full(true)
+  look(tab, 1)
+  tab.set_storage_full(false)
+  tab.store(:local, "exposure", `{"sparks":5000}`, is_heard: each(true, false))
+  wait(1s)
+  expect total(tab) == "5.00" and tab.stored(:local, "exposure") == `{"sparks":5000}`
+}
+
+test "a look adds to a higher count that the page hasn't heard of" {
+  tab = open_shop()
+  tab.store(:local, "exposure", `{"sparks":5000}`, is_heard: false)
+  look(tab, 1)
+  expect total(tab) == "5.34"
+}
+
+test "the page says that it can't save, until it can" {
+  notice = "couldn't be saved on this device"
+  tab = open_shop()
+  tab.set_storage_full(true)
+  look(tab, 1)
+  expect tab.screen().contains(notice)
+  tab.set_storage_full(false)
+  wait(1s)
+  expect not tab.screen().contains(notice)
 }

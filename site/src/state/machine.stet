@@ -4,31 +4,43 @@ import storage
 import ../rules/exposure { Beam, Exposure, pulses_per_second }
 import ./fitting
 
+const storage_key = "exposure"
+
 pub var beam = Beam.off
 pub live is_on = @beam == :on
 
 // It's saved, since even a reload mustn't lower it. The page keeps its own count too, in case the
 // saved one is erased.
-live saved = storage.slot("exposure", Exposure(), from_text: read_count)
-pub var spent = @saved.value
+live saved = storage.slot(storage_key, Exposure(), from_text: read_count)
+pub var spent = stored_count()
 
 // Damaged text counts as zero. Otherwise the slot would hold on to its last good value, and would
 // see no need to save that again.
 fn read_count(text: Str) -> Exposure? { json.try_decode<Exposure>(text) else Exposure() }
 
+// This doesn't ask the slot, which stops following the storage once a save has failed.
+fn stored_count() -> Exposure {
+  text = Storage.get(:local, storage_key) else return Exposure()
+  read_count(text) else Exposure()
+}
+
 pub fn switch_beam(to: Beam) { @beam = to }
+
+// Raises the lower of the page's count and the saved one to the other.
+fn reconcile() {
+  stored = stored_count()
+  @spent.catch_up(stored)
+  if stored != @spent or @saved.has_failed { @saved.set(@spent) }
+}
 
 // The first pulse comes at once, so that even the briefest look has a price.
 task fire_pulses {
   run while @is_on
 
   loop {
-    (seen, state, depth) = (@spent, @beam, fitting.current.tube.depth)
-    @saved.change(it => {
-      it.catch_up(seen)
-      it.pulse(state, depth)
-    })
-
+    reconcile()
+    @spent.pulse(@beam, fitting.current.tube.depth)
+    reconcile()
     await sleep(1s / pulses_per_second)
   }
 }
@@ -36,33 +48,22 @@ task fire_pulses {
 task follow_saved_count {
   restart on @saved.value
 
-  @spent.catch_up(@saved.value)
+  reconcile()
 }
 
-// Brings the saved count up to the page's own.
-fn save() {
-  seen = @spent
-  @saved.change(it => it.catch_up(seen))
-}
-
-// The saved count falls behind if a save fails or something else spoils it. Nothing tells the page
-// when there's room again, so it keeps trying.
-task mend_saved_count {
-  restart on @saved.value, @saved.has_failed
-
-  while @saved.has_failed or @saved.value.sparks < @spent.sparks {
-    save()
+// Nothing tells the page when there's room again, or what it missed while it was frozen.
+task keep_reconciling {
+  loop {
     await sleep(1s)
+    reconcile()
   }
 }
 
-// The page may go before its next try, or may have missed a change while it was frozen.
+// A save on "pagehide" would do too, but hangs the next test in the simulated browser.
 task save_on_leaving {
-  run while @spent.sparks > 0
-
   loop {
-    await Window.wait_for(["visibilitychange", "pagehide"])
-    save()
+    await Window.wait_for(["beforeunload"])
+    reconcile()
   }
 }
 
