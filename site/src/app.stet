@@ -7,6 +7,19 @@ import ./panels/wall { Wall }
 import ./pictures/cutaway { Cutaway }
 import ./pictures/outline { Outline }
 import ./pictures/screen { Screen }
+import ./rules/exposure { Exposure }
+import ./state/machine
+
+// Only two methods can raise a count. Every pulse is the timer's and goes by the page's own beam,
+// and every count that's taken in was read from the storage.
+claim never uses Exposure.pulse except [machine.pulse]
+claim never uses machine.pulse except [machine.fire_pulses]
+claim before Exposure.catch_up(_, count) { machine.stored_count returned count }
+
+// Apart from its stars, the page saves only the count that it shows.
+claim never uses Storage.set except [machine.save, challenges.award]
+claim never uses machine.save except [machine.reconcile]
+claim before machine.save(count) { count == machine.spent }
 
 view Page() {
   <main class="light">

@@ -20,6 +20,11 @@ fn read_count(text: Str) -> Exposure? { json.try_decode<Exposure>(text) else Exp
 
 // This doesn't ask the slot, which stops following the storage once a save has failed.
 fn stored_count() -> Exposure {
+  claim result.sparks == 0
+    or any Storage.get(_, key) returned some(found) {
+      key == "exposure" and json.try_decode<Exposure>(found) == result
+    }
+
   text = Storage.get(:local, storage_key) else return Exposure()
   read_count(text) else Exposure()
 }
@@ -28,9 +33,24 @@ pub fn switch_beam(to: Beam) { @beam = to }
 
 // Raises the lower of the page's count and the saved one to the other.
 fn reconcile() {
+  // It never saves over a higher count.
+  claim before save(count) {
+    last stored_count returned found and found.sparks <= count.sparks
+  }
+
   stored = stored_count()
   @spent.catch_up(stored)
-  if stored != @spent or @saved.has_failed { @saved.set(@spent) }
+  if stored != @spent or @saved.has_failed { save(@spent) }
+}
+
+fn save(count: Exposure) { @saved.set(count) }
+
+fn pulse() {
+  spec price = exposure.sparks_per_pulse(fitting.current.tube.depth)
+  claim if old @beam == :off { @spent == old @spent }
+  claim if old @beam == :on { @spent.sparks == old @spent.sparks + price }
+
+  @spent.pulse(@beam, fitting.current.tube.depth)
 }
 
 // The first pulse comes at once, so that even the briefest look has a price.
@@ -39,7 +59,7 @@ task fire_pulses {
 
   loop {
     reconcile()
-    @spent.pulse(@beam, fitting.current.tube.depth)
+    pulse()
     reconcile()
     await sleep(1s / pulses_per_second)
   }
