@@ -177,3 +177,11 @@ test "the page says that it can't save, until it can" {
   wait(1s)
   expect not tab.screen().contains(notice)
 }
+
+test "the largest count that can be saved stays put, and breaks nothing" {
+  tab = open_shop()
+  tab.store(:local, "exposure", `{"sparks":72057594037927900}`)
+  look(tab, 1)
+  tab.reload()
+  expect total(tab) == "72057594037927.93"
+}

@@ -7,6 +7,9 @@ pub const sparks_per_glimmer = 1000
 pub const pulses_per_second = 10
 pub const tile_count = 100
 
+// The largest Size. No amount of looking gets here, but a saved count can be set to it.
+pub const most_sparks = 1 << 56
+
 pub type Beam = off | on
 
 // The dose falls with the square of the tube's distance.
@@ -29,9 +32,12 @@ pub fn Exposure.new() -> Exposure { Exposure { sparks: 0 } }
 
 pub fn Exposure.pulse(edit self, beam: Beam, depth: Depth) {
   claim @sparks >= old @sparks
-  claim (@sparks > old @sparks) == (beam == :on)
+  claim (@sparks > old @sparks) == (beam == :on and old @sparks < most_sparks)
+  claim never panics
 
-  if beam == :on { @sparks += sparks_per_pulse(depth) }
+  if beam == :on {
+    @sparks = min(@sparks + sparks_per_pulse(depth), most_sparks)
+  }
 }
 
 // Takes in a count from elsewhere, such as another tab, unless it's lower.

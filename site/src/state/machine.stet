@@ -1,7 +1,7 @@
 // The beam, and the exposure that it runs up.
 import json
 import storage
-import ../rules/exposure { Beam, Exposure, pulses_per_second }
+import ../rules/exposure { Beam, Exposure, most_sparks, pulses_per_second, sparks_per_pulse }
 import ./fitting
 
 const storage_key = "exposure"
@@ -46,9 +46,9 @@ fn reconcile() {
 fn save(count: Exposure) { @saved.set(count) }
 
 fn pulse() {
-  spec price = exposure.sparks_per_pulse(fitting.current.tube.depth)
+  spec price = sparks_per_pulse(fitting.current.tube.depth)
   claim if old @beam == :off { @spent == old @spent }
-  claim if old @beam == :on { @spent.sparks == old @spent.sparks + price }
+  claim if old @beam == :on { @spent.sparks == min(old @spent.sparks + price, most_sparks) }
 
   @spent.pulse(@beam, fitting.current.tube.depth)
 }
