@@ -65,3 +65,56 @@ test "a hint is for one challenge only" {
   tab.click(role(:tab, "Shadows alone"))
   expect words(tab, ".aside") == ""
 }
+
+test "a shoe that looks perfect and doesn't pinch is no perfect lie" {
+  tab = open_lit_shop()
+  tab.type("Shoe size", "20")
+  expect words(tab, "figure .verdict") == "Perfect fit | Too snug"
+  expect medals_after_a_moment(tab) == "12345"
+}
+
+test "a machine is honest if it's out by 0.5 mm either way, but not by 0.8" {
+  tab = open_lit_shop()
+  tab.click(role(:tab, "An honest machine"))
+  tab.type("Shoe size", "22")
+  tab.type("Sole thickness", "20")
+  tab.type("Tube depth", "160")
+  for (along, looks, medals) in each(
+    [("234", "14.8", "12345"), ("235", "14.5", "123★5")],
+    [("241", "13.2", "12345"), ("240", "13.5", "123★5")],
+  ) {
+    tab.type("Tube position", along)
+    expect words(tab, "figure .gap .label") == "Looks like {looks} mm | Really 14.0 mm"
+    expect medals_after_a_moment(tab) == medals
+  }
+}
+
+test "the thumb wins only in a shoe that fits" {
+  tab = open_shop()
+  tab.click(role(:tab, "Rule of thumb"))
+  tab.click("Press with your thumb")
+  for size in [17, 18, 19, 20, 21, 24, 25] {
+    tab.type("Shoe size", "{size}")
+    expect medals_after_a_moment(tab) == "12345"
+  }
+
+  tab.type("Shoe size", each("22", "23"))
+  expect medals_after_a_moment(tab) == "1234★"
+}
+
+// The shoe pinches, its real gap is 12.0 mm, and the screen shows 12.2.
+test "an answer to two challenges has to be held for each" {
+  tab = open_shop()
+  tab.type("Toe curl", "100")
+  tab.type("Sole thickness", "20")
+  tab.type("Tube depth", "160")
+  tab.type("Tube position", "222")
+  tab.click("Switch the beam on")
+  wait(500ms)
+  tab.click(role(:tab, "An honest machine"))
+  wait(500ms)
+  expect tab.count(css(".medal.earned")) == 0
+  expect medals_after_a_moment(tab) == "123★5"
+  tab.click(role(:tab, "The perfect lie"))
+  expect medals_after_a_moment(tab) == "★23★5" and tab.count(css(".medal.earned")) == 2
+}

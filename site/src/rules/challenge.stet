@@ -31,6 +31,19 @@ pub fn Challenge.is_met(self, setup: Setup, beam: Beam, is_thumb_down: Bool) -> 
   // No trick counts on a dark screen, and the thumb counts only on one.
   claim if result { (beam == :off) == (self == :rule_of_thumb) }
 
+  // Each is met just when its goal is. The figures are README.md's, in tenths of a millimeter.
+  spec room = setup.shoe_length() - 1800
+  spec shown = fit.apparent_gap(setup)
+  claim result == match self {
+    :perfect_lie => beam == :on and room < 60 and 120 <= shown <= 180
+    :shadows_alone => beam == :on and 0 <= room < 60 and setup.curl == 0 and shown > 180
+    :lost_sale => beam == :on and 120 <= room <= 180 and shown < 120
+    :honest_screen => beam == :on and -5 <= shown - max(0, room + setup.curl) <= 5
+    :rule_of_thumb => beam == :off and 120 <= room <= 180 and is_thumb_down
+  }
+
+  claim never panics
+
   (truth, looks) = (fit.true_verdict(setup), fit.screen_verdict(setup))
   match (self, beam) {
     (:perfect_lie, :on) => truth == :pinching and looks == :perfect
@@ -40,6 +53,21 @@ pub fn Challenge.is_met(self, setup: Setup, beam: Beam, is_thumb_down: Bool) -> 
     (:rule_of_thumb, :off) => truth == :perfect and is_thumb_down
     else => false
   }
+}
+
+// Winning a challenge shows its lesson, which mustn't then teach something false.
+pub proof fn the_lessons_are_true(challenge: Challenge, setup: Setup, beam: Beam, thumb: Bool) {
+  require challenge.is_met(setup, beam, thumb)
+
+  spec causes = fit.illusion(setup)
+  claim if challenge == :perfect_lie { fit.apparent_gap(setup) > fit.room(setup) + 60 }
+  claim if challenge == :shadows_alone { causes.curl == 0 }
+  claim if challenge is :lost_sale | :honest_screen {
+    setup.tube.focus().x > setup.shoe_length() and causes.low_nails < 0
+  }
+
+  // Her size is 11 or 11½.
+  claim if challenge == :rule_of_thumb { setup.size is 22 | 23 }
 }
 
 test "no challenge is met before anything is moved" (

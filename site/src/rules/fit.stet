@@ -17,7 +17,9 @@ pub table Verdict | label: Str {
 
 // The clerk and the thumb judge by the same scale. They differ only in what they measure.
 pub fn verdict_on(gap: Int) -> Verdict {
+  claim (result == :pinching) == (gap < 60)
   claim (result == :perfect) == (120 <= gap <= 180)
+  claim (result == :loose) == (gap > 180)
 
   if gap < least_snug { return :pinching }
   if gap < least_perfect { return :snug }
@@ -59,6 +61,7 @@ pub fn illusion(setup: Setup) -> Illusion {
   claim real_gap(setup) + result.flesh + result.enlargement + result.low_nails
     == apparent_gap(setup)
   claim result.enlargement >= 0
+  claim never panics
 
   // The nails' height invents room while the tube is behind them, and hides it from in front.
   claim if setup.tube.focus().x <= setup.shoe_length() { result.low_nails >= 0 }
