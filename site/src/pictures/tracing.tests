@@ -1,0 +1,74 @@
+// Reads shapes back from the pictures, and says where their shadows should be. It's all in
+// millimeters, and shares no arithmetic with the page.
+import test_tabs { BrowserTab, wait }
+import ../helpers { drawn, open_lit_shop }
+import ../rules/optics { Tube }
+import ../rules/setup { Setup }
+import ./shapes { Disc, Spot }
+
+// Between them, these take every slider to both of its ends.
+pub const setups = [
+  Setup { size: 17, sole: 24, tube: Tube { along: 70, depth: 160 }, curl: 0 },
+  Setup { size: 25, sole: 4, tube: Tube { along: 260, depth: 280 }, curl: 100 },
+  Setup { size: 21, sole: 13, tube: Tube { along: 137, depth: 203 }, curl: 35 },
+]
+
+// A drawn coordinate is rounded to a tenth.
+pub const rounding = 0.0501
+
+// The toes are left in the middle of a wiggle.
+pub fn open_set_to(setup: Setup) -> BrowserTab {
+  tab = open_lit_shop()
+  tab.type("Shoe size", "{setup.size}")
+  tab.type("Sole thickness", "{setup.sole}")
+  tab.type("Tube position", "{setup.tube.along}")
+  tab.type("Tube depth", "{setup.tube.depth}")
+  tab.type("Toe curl", "{setup.curl}")
+  wait(400ms)
+  tab
+}
+
+// The points that a path names, less the radii of its arcs.
+pub fn path_of(tab: BrowserTab, selector: Str) -> List<Spot> {
+  drawn(tab, selector, "d").split(' ').list().filter_map(word => spot_in(word))
+}
+
+fn spot_in(word: Str) -> Spot? {
+  if word.starts_with("A") { return none }
+  (x, y) = (if word[0] is 'M' | 'L' | 'Q' | 'C' { word[1..] } else { word }).cut(',')
+  Spot { x: try x.to_float(), y: try (try y).to_float() }
+}
+
+pub fn number_of(tab: BrowserTab, selector: Str, attribute: Str) -> F64 {
+  drawn(tab, selector, attribute).to_float() else panic("the attribute isn't a number")
+}
+
+pub fn center_of(tab: BrowserTab, circle: Str) -> Spot {
+  Spot { x: number_of(tab, circle, "cx"), y: number_of(tab, circle, "cy") }
+}
+
+// The round back and front of a bone, as they're drawn.
+pub fn ends_of(tab: BrowserTab, bone: Str) -> (Disc, Disc) {
+  path = path_of(tab, bone)
+  (disc_across(path[0], path[5]), disc_across(path[2], path[3]))
+}
+
+fn disc_across(from: Spot, to: Spot) -> Disc {
+  center = Spot { x: (from.x + to.x) / 2.0, y: (from.y + to.y) / 2.0 }
+  Disc { center, radius: (to.x - from.x).hypot(to.y - from.y) / 2.0 }
+}
+
+// By similar triangles. In the cutaway, the screen is at a y of −90.
+pub fn enlargement(tube: Tube, from_side: Spot) -> F64 {
+  (F64(tube.depth) + 90.0) / (F64(tube.depth) - from_side.y)
+}
+
+pub fn true_shadow(tube: Tube, from_above: Spot, from_side: Spot) -> Spot {
+  scale = enlargement(tube, from_side)
+  Spot { x: F64(tube.along) + (from_above.x - F64(tube.along)) * scale, y: from_above.y * scale }
+}
+
+// The larger of the differences in x and in y.
+pub fn miss(spot: Spot, target: Spot) -> F64 {
+  max((spot.x - target.x).abs(), (spot.y - target.y).abs())
+}
