@@ -39,7 +39,14 @@ fn spot_in(word: Str) -> Spot? {
   Spot { x: try x.to_float(), y: try (try y).to_float() }
 }
 
-pub fn number_of(tab: BrowserTab, selector: Str, attribute: Str) -> F64 {
+// The x that a path's level stroke runs to.
+pub fn level_end_of(tab: BrowserTab, selector: Str) -> F64 {
+  path = drawn(tab, selector, "d")
+  rest = path.cut('H').1 else panic("the path has no level stroke")
+  rest.cut(' ').0.to_float() else panic("the stroke has no end")
+}
+
+fn number_of(tab: BrowserTab, selector: Str, attribute: Str) -> F64 {
   drawn(tab, selector, attribute).to_float() else panic("the attribute isn't a number")
 }
 
