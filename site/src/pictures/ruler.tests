@@ -79,3 +79,24 @@ test "with the beam off there are no shadows to cling to" {
   measure(tab, "cutaway", (190.0, -90.0), (221.0, -90.0))
   expect reading(tab, "cutaway") == "Ruler: 31.0 mm"
 }
+
+test "the ruler is true, and lies where it was dragged, at every zoom and on a phone" {
+  set_time_limit(120s)
+  tab = open_with_ruler()
+  if each(false, true) { tab.resize(375, 2400) }
+  for zoom in ["Toes", "Foot", "Shop"] {
+    tab.click(zoom)
+    wait(2s)
+    for picture in ["cutaway", "screen", "outline"] {
+      // These are clear of every landmark, and each differs from where the ruler was left.
+      x = if picture == "screen" { 236.0 } else { 204.0 }
+      for (rise, angle) in [(16.0, "53.1"), (-16.0, "-53.1")] {
+        measure(tab, picture, (x, 4.0), (x + 12.0, 4.0 + rise))
+        expect reading(tab, picture) == "Ruler: 20.0 mm"
+        expect drawn(tab, "#{picture} .ruler g", "transform")
+          == "translate({x.to_fixed(1)},4.0) rotate({angle})"
+        expect drawn(tab, "#{picture} .jaws", "d").contains("H20.0 ")
+      }
+    }
+  }
+}

@@ -1,4 +1,4 @@
-import test_tabs { css }
+import test_tabs { css, wait }
 import ../helpers { open_shop }
 
 with test_tabs
@@ -27,4 +27,15 @@ test "a finger can drag the tube, and pick it up again after an interruption" {
   tab.finger_move(cutaway, 90.0, 260.0)
   tab.finger_up()
   expect (tab.value("Tube position"), tab.value("Tube depth")) == ("90", "260")
+}
+
+test "the tube keeps up with the pointer once the camera has moved in" {
+  tab = open_shop()
+  tab.click("Foot")
+  wait(2s)
+  cutaway = css("#cutaway svg")
+  tab.point_at(cutaway, 150.0, 240.0)
+  tab.pointer_down()
+  tab.point_at(cutaway, 180.0, 220.0)
+  expect (tab.value("Tube position"), tab.value("Tube depth")) == ("180", "220")
 }
