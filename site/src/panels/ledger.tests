@@ -28,3 +28,14 @@ test "the machine’s part is unknown while the beam is off" {
   tab.type("Shoe size", "17")
   expect words(tab, "#ledger li b") == "−6.0 mm | +6.0 mm | 0.0 mm | ? | ? | ? | ?"
 }
+
+test "the chart stretches to hold the widest gap" {
+  tab = open_lit_shop()
+  expect drawn(tab, ".cause-apparent svg", "viewBox") == "-70 0 390 10"
+  rig(tab)
+  tab.type("Shoe size", "25")
+
+  // The nail lands at 100 + 106 × 290 / 201 = 252.9, and the bone at 192.6.
+  expect drawn(tab, ".cause-apparent .bar", "width") == "603"
+  expect drawn(tab, ".cause-apparent svg", "viewBox") == "-70 0 673 10"
+}

@@ -34,3 +34,26 @@ test "the thumb dents a good shoe until it’s lifted" {
   expect not drawn(tab, "#thumb .upper", "d").contains("L189.0,-16.0")
   expect tab.count(css("#thumb .reading")) == 0
 }
+
+test "in every size, the thumb, the outline and her face agree on the fit" {
+  tab = open_shop()
+  tab.click("Press with your thumb")
+  for (size, label, gap, verdict, saying) in [
+    (17, "8½ · 174 mm", "0.0", "Pinching", "a bigger pair"),
+    (18, "9 · 178 mm", "0.0", "Pinching", "a bigger pair"),
+    (19, "9½ · 182 mm", "2.0", "Pinching", "a bigger pair"),
+    (20, "10 · 186 mm", "6.0", "Too snug", "hurt by spring"),
+    (21, "10½ · 190 mm", "10.0", "Too snug", "hurt by spring"),
+    (22, "11 · 194 mm", "14.0", "Perfect fit", "room to wiggle"),
+    (23, "11½ · 198 mm", "18.0", "Perfect fit", "room to wiggle"),
+    (24, "12 · 202 mm", "22.0", "Too big", "a smaller pair"),
+    (25, "12½ · 206 mm", "26.0", "Too big", "a smaller pair"),
+  ] {
+    tab.type("Shoe size", "{size}")
+    expect tab.is_visible(label)
+    expect words(tab, "#thumb .reading > *") == "{gap} mm | {verdict}"
+    expect tab.has_text(css("#thumb .feeling"), saying)
+    expect words(tab, "#outline .verdict") == verdict
+    expect tab.count(css(".mouth.sore")) == if size < 22 { 1 } else { 0 }
+  }
+}

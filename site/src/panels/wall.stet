@@ -55,3 +55,9 @@ view Tile(stain: Int, is_pink: Bool) {
 
 // The first coat hides the glaze, and each later one darkens the tile by less than the last did.
 fn lightness(coats: F64) -> F64 { (22.0 + 208.0 / (3.0 + max(coats, 1.0))).round() }
+
+test "more exposure never lightens a tile" (stain: u16, added: u16) {
+  expect lightness((F64(stain) + F64(added)) / 1000.0) <= lightness(F64(stain) / 1000.0)
+}
+
+expect turns.sorted() == List.filled_by(tile_count, turn => turn)
