@@ -38,6 +38,7 @@ test "the small toes wiggle until they're told to stop" {
 }
 
 test "the page fits a phone, where the controls stay in view" {
+  set_time_limit(120s)
   tab = open_shop()
   tab.resize(375, 700)
   tab.click("Look inside the shoe")

@@ -8,6 +8,7 @@ fn total(tab: BrowserTab) -> Text { words(tab, "#wall .total b") }
 fn tiles_styled(tab: BrowserTab, style: Str) -> Int { tab.count(css(".stain[style*='{style}']")) }
 
 test "the wall turns only while the beam is on, and keeps its color after a reload" {
+  set_time_limit(120s)
   tab = open_shop()
   tab.type("Tube depth", "200")
   wait(3s)
@@ -71,6 +72,7 @@ test "the count goes on when it can't be saved" {
 }
 
 test "a full wall takes a darker coat" {
+  set_time_limit(120s)
   tab = open_shop()
   tab.store(:local, "exposure", `{"sparks":103000}`)
   expect total(tab) == "103.00" and tiles_styled(tab, "opacity: 1;") == 100

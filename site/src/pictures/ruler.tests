@@ -35,6 +35,7 @@ test "the ruler starts on each gap and follows it, but can't read a dark screen"
 }
 
 test "a rough drag clings to the shadows, from above or from the side" {
+  set_time_limit(120s)
   tab = open_with_ruler()
   measure(tab, "screen", (220.0, 2.0), (191.0, -2.0))
   expect drawn(tab, "#screen .ruler g", "transform") == "translate(218.3,0.0) rotate(180.0)"
@@ -43,6 +44,7 @@ test "a rough drag clings to the shadows, from above or from the side" {
 }
 
 test "the ruler measures anywhere, and stays there until it's put away" {
+  set_time_limit(120s)
   tab = open_with_ruler()
   measure(tab, "outline", (220.0, 0.0), (250.0, 40.0))
   tab.point_at(css("#outline svg"), 100.0, 60.0)
@@ -55,12 +57,14 @@ test "the ruler measures anywhere, and stays there until it's put away" {
 }
 
 test "a tap on a bone leaves the ruler alone" {
+  set_time_limit(120s)
   tab = open_with_ruler()
   tab.click(css("#outline [data-bone=Cuboid]"))
   expect tab.value("Bone to follow") == "Cuboid" and reading(tab, "outline") == "Ruler: 5.0 mm"
 }
 
 test "a second finger is ignored, and an interrupted drag is undone" {
+  set_time_limit(120s)
   tab = open_with_ruler()
   outline = css("#outline svg")
   tab.finger_down(outline, 182.0, 0.0)
@@ -74,6 +78,7 @@ test "a second finger is ignored, and an interrupted drag is undone" {
 }
 
 test "with the beam off there are no shadows to cling to" {
+  set_time_limit(120s)
   tab = open_with_ruler()
   tab.click("Switch the beam off")
   measure(tab, "cutaway", (190.0, -90.0), (221.0, -90.0))

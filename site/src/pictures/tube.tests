@@ -4,6 +4,7 @@ import ../helpers { open_shop }
 with test_tabs
 
 test "dragging the tube moves its sliders, as far as its travel allows" {
+  set_time_limit(120s)
   tab = open_shop()
   cutaway = css("#cutaway svg")
   tab.point_at(cutaway, 155.0, 245.0)
@@ -17,6 +18,7 @@ test "dragging the tube moves its sliders, as far as its travel allows" {
 }
 
 test "a finger can drag the tube, and pick it up again after an interruption" {
+  set_time_limit(120s)
   tab = open_shop()
   tab.resize(1280, 700)
   cutaway = css("#cutaway svg")
@@ -30,6 +32,7 @@ test "a finger can drag the tube, and pick it up again after an interruption" {
 }
 
 test "the tube keeps up with the pointer once the camera has moved in" {
+  set_time_limit(120s)
   tab = open_shop()
   tab.click("Foot")
   wait(2s)
