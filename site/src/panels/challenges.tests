@@ -118,3 +118,29 @@ test "an answer to two challenges has to be held for each" {
   tab.click(role(:tab, "The perfect lie"))
   expect medals_after_a_moment(tab) == "★23★5" and tab.count(css(".medal.earned")) == 2
 }
+
+fn win_by_thumb(tab: BrowserTab) {
+  tab.click(role(:tab, "Rule of thumb"))
+  tab.type("Shoe size", "22")
+  tab.click("Press with your thumb")
+  expect medals_after_a_moment(tab) == "1234★"
+  tab.click("Lift your thumb")
+}
+
+test "a star that couldn't be saved is saved once there's room, or as the page closes" {
+  tab = open_shop()
+  tab.set_storage_full(true)
+  win_by_thumb(tab)
+  tab.set_storage_full(false)
+  if each(true, false) { wait(1s) } else { tab.close() }
+  expect medals_after_a_moment(open_shop()) == "1234★"
+}
+
+test "a tab that hasn't heard of a star doesn't take it away by saving its own" {
+  tab = open_shop()
+  win_by_thumb(tab)
+  tab.store(:local, "progress", `{"won":["lost_sale"]}`)
+  expect medals_after_a_moment(tab) == "12★4★"
+  tab.reload()
+  expect medals_after_a_moment(tab) == "12★4★"
+}
