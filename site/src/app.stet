@@ -9,6 +9,7 @@ import ./pictures/outline { Outline }
 import ./pictures/screen { Screen }
 import ./rules/exposure { Exposure }
 import ./state/machine
+import ./state/stars
 
 // Only two methods can raise a count. Every pulse is the timer's and goes by the page's own beam,
 // and every count that's taken in was read from the storage.
@@ -17,9 +18,30 @@ claim never uses machine.pulse except [machine.fire_pulses]
 claim before Exposure.catch_up(_, count) { machine.stored_count returned count }
 
 // Apart from its stars, the page saves only the count that it shows.
-claim never uses Storage.set except [machine.save, challenges.award]
+claim never uses Storage.set except [machine.save, stars.save]
 claim never uses machine.save except [machine.reconcile]
 claim before machine.save(count) { count == machine.spent }
+
+fn reconcile() {
+  machine.reconcile()
+  stars.reconcile()
+}
+
+// Nothing tells the page when there's room again, or what it missed while it was frozen.
+task keep_reconciling {
+  loop {
+    await sleep(1s)
+    reconcile()
+  }
+}
+
+// A save on "pagehide" would do too, but hangs the next test in the simulated browser.
+task save_on_leaving {
+  loop {
+    await Window.wait_for(["beforeunload"])
+    reconcile()
+  }
+}
 
 view Page() {
   <main class="light">

@@ -1,21 +1,16 @@
 // The challenge that's being tried, and those that have been won.
 import icons { Icon }
-import json { Json }
-import storage
 import widgets/tabs
 import ../rules/challenge { Challenge }
 import ../state/fitting
 import ../state/machine
-
-data Progress { won: List<Challenge> = [] }
-Progress is Json
+import ../state/stars
 
 var current = Challenge.perfect_lie
-live progress = storage.slot("progress", Progress {})
 live is_met = @current.is_met(fitting.current, machine.beam, fitting.is_thumb_down)
 live next = Challenge.all.first_where(it => not is_won(it))
 
-fn is_won(which: Challenge) -> Bool { @progress.value.won.has(which) }
+fn is_won(which: Challenge) -> Bool { stars.earned.has(which) }
 
 // The answer has to be held for a moment, so that sweeping a slider past it doesn't count.
 task award {
@@ -23,8 +18,7 @@ task award {
   restart on @current
 
   await sleep(600ms)
-  earned = @current
-  @progress.change(it => it.won.push(earned))
+  stars.give(@current)
 }
 
 pub view Challenges() {

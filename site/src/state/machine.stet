@@ -32,7 +32,7 @@ fn stored_count() -> Exposure {
 pub fn switch_beam(to: Beam) { @beam = to }
 
 // Raises the lower of the page's count and the saved one to the other.
-fn reconcile() {
+pub fn reconcile() {
   // It never saves over a higher count.
   claim before save(count) {
     last stored_count returned found and found.sparks <= count.sparks
@@ -69,22 +69,6 @@ task follow_saved_count {
   restart on @saved.value
 
   reconcile()
-}
-
-// Nothing tells the page when there's room again, or what it missed while it was frozen.
-task keep_reconciling {
-  loop {
-    await sleep(1s)
-    reconcile()
-  }
-}
-
-// A save on "pagehide" would do too, but hangs the next test in the simulated browser.
-task save_on_leaving {
-  loop {
-    await Window.wait_for(["beforeunload"])
-    reconcile()
-  }
 }
 
 // Nobody can be looking at a hidden tab.
