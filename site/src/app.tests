@@ -1,4 +1,4 @@
-import test_tabs { css, wait }
+import test_tabs { TabStorageArea, css, open_blank_tab, wait }
 import ./helpers { drawn, open_shop, rig, stripe, words }
 
 with test_tabs
@@ -52,4 +52,27 @@ test "the page fits a phone, where the controls stay in view" {
 test "random use breaks nothing" {
   set_time_limit(120s)
   open_shop().run_random_steps(40)
+}
+
+// Only :unsent outlasts a browser that's killed, as test/killed_browser.py shows.
+test "all that's saved is in two areas, and comes back if either is spoiled while no page runs" {
+  set_time_limit(120s)
+  tab = open_shop()
+  tab.type("Tube position", "130")
+  tab.type("Sole thickness", "20")
+  tab.click("Switch the beam on")
+  wait(950ms)
+  tab.close()
+
+  next = open_blank_tab()
+  keys = next.stored_keys(:local)
+  texts = keys.map(key => next.stored(:local, key))
+  (spoiled, text) = (each(TabStorageArea.local, :unsent), each(some("damaged"), none))
+  for key in keys { next.store(spoiled, key, text) }
+
+  next.visit("/")
+  expect words(next, "#wall .total b, .medal.earned") == "0.34 | ★"
+  for area in [TabStorageArea.local, :unsent] {
+    expect keys.map(key => next.stored(area, key)) == texts
+  }
 }
