@@ -55,21 +55,24 @@ test "random use breaks nothing" {
 }
 
 // Only :unsent outlasts a browser that's killed, as test/killed_browser.py shows.
-test "all that's saved is in two areas, and comes back if either is spoiled while no page runs" {
+test "all that's saved is in two areas, and comes back if either is found spoiled" {
   set_time_limit(120s)
   tab = open_shop()
   tab.type("Tube position", "130")
   tab.type("Sole thickness", "20")
   tab.click("Switch the beam on")
   wait(950ms)
+  keys = tab.stored_keys(:local)
+  texts = keys.map(key => tab.stored(:local, key))
+
+  // With its storage full, this page can't put anything back before it goes.
+  tab.set_storage_full(true)
+  (spoiled, text) = (each(TabStorageArea.local, :unsent), each(some("damaged"), none))
+  for key in keys { tab.store(spoiled, key, text) }
   tab.close()
 
   next = open_blank_tab()
-  keys = next.stored_keys(:local)
-  texts = keys.map(key => next.stored(:local, key))
-  (spoiled, text) = (each(TabStorageArea.local, :unsent), each(some("damaged"), none))
-  for key in keys { next.store(spoiled, key, text) }
-
+  next.set_storage_full(false)
   next.visit("/")
   expect words(next, "#wall .total b, .medal.earned") == "0.34 | ★"
   for area in [TabStorageArea.local, :unsent] {

@@ -63,6 +63,7 @@ test "two tabs keep the stars that a plain model does, whatever befalls their st
       }
       :spoil(text) => {
         tabs[which].store(:local, "progress", text)
+        tabs[which].store(:unsent, "progress", text)
         on_disk = []
       }
     }

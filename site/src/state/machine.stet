@@ -1,5 +1,6 @@
 // The beam, and the exposure that it runs up.
 import json
+import page { StorageArea }
 import storage
 import ../rules/exposure { Beam, Exposure, most_sparks, pulses_per_second, sparks_per_pulse }
 import ./fitting
@@ -10,40 +11,45 @@ pub var beam = Beam.off
 pub live is_on = @beam == :on
 
 // It's saved, since even a reload mustn't lower it. The page keeps its own count too, in case the
-// saved one is erased.
+// saved one is erased. Only the spare outlasts a browser that's killed.
 live saved = storage.slot(storage_key, Exposure(), from_text: read_count)
-pub var spent = stored_count()
+live spare = storage.slot(storage_key, Exposure(), from_text: read_count, area: :unsent)
+pub var spent = stored_count(:local)
 
 // Damaged text counts as zero. Otherwise the slot would hold on to its last good value, and would
 // see no need to save that again.
 fn read_count(text: Str) -> Exposure? { json.try_decode<Exposure>(text) else Exposure() }
 
 // This doesn't ask the slot, which stops following the storage once a save has failed.
-fn stored_count() -> Exposure {
+fn stored_count(area: StorageArea) -> Exposure {
   claim result.sparks == 0
     or any Storage.get(_, key) returned some(found) {
       key == "exposure" and json.try_decode<Exposure>(found) == result
     }
 
-  text = Storage.get(:local, storage_key) else return Exposure()
+  text = Storage.get(area, storage_key) else return Exposure()
   read_count(text) else Exposure()
 }
 
 pub fn switch_beam(to: Beam) { @beam = to }
 
-// Raises the lower of the page's count and the saved one to the other.
+// Raises the page's count and the two saved ones to the highest of them.
 pub fn reconcile() {
   // It never saves over a higher count.
-  claim before save(count) {
-    last stored_count returned found and found.sparks <= count.sparks
+  claim before save(area, count) {
+    last stored_count(area) returned found and found.sparks <= count.sparks
   }
 
-  stored = stored_count()
-  @spent.catch_up(stored)
-  if stored != @spent or @saved.has_failed { save(@spent) }
+  (local, unsent) = (stored_count(:local), stored_count(:unsent))
+  @spent.catch_up(local)
+  @spent.catch_up(unsent)
+  if local != @spent or @saved.has_failed { save(:local, @spent) }
+  if unsent != @spent or @spare.has_failed { save(:unsent, @spent) }
 }
 
-fn save(count: Exposure) { @saved.set(count) }
+fn save(area: StorageArea, count: Exposure) {
+  if area == :unsent { @spare.set(count) } else { @saved.set(count) }
+}
 
 fn pulse() {
   spec price = sparks_per_pulse(fitting.current.tube.depth)
@@ -66,7 +72,7 @@ task fire_pulses {
 }
 
 task follow_saved_count {
-  restart on @saved.value
+  restart on @saved.value, @spare.value
 
   reconcile()
 }

@@ -52,6 +52,7 @@ test "two tabs keep the exposure that a plain model does, whatever befalls their
       }
       :spoil(how) => {
         tabs[0].store(:local, "exposure", how.text)
+        tabs[0].store(:unsent, "exposure", how.text)
         on_disk = 0
       }
     }
