@@ -7,6 +7,9 @@ import ./fitting
 
 const storage_key = "exposure"
 
+// If a pulse is later than this, the device was asleep and nobody was looking.
+const most_lateness = 5s
+
 pub var beam = Beam.off
 pub live is_on = @beam == :on
 
@@ -59,15 +62,23 @@ fn pulse() {
   @spent.pulse(@beam, fitting.current.tube.depth)
 }
 
-// The first pulse comes at once, so that even the briefest look has a price.
+// The first pulse comes at once, so that even the briefest look has a price. A slow device's
+// timer is late, so it may owe several.
 task fire_pulses {
   run while @is_on
 
+  var due = Clock.monotonic()
   loop {
+    now = Clock.monotonic()
+    if now - due > most_lateness { due = now }
     reconcile()
-    pulse()
+    while due <= now {
+      pulse()
+      due += 1s / pulses_per_second
+    }
+
     reconcile()
-    await sleep(1s / pulses_per_second)
+    await sleep(due - now)
   }
 }
 
