@@ -49,3 +49,10 @@ test "the child’s face goes by the shoe, and not by the screen" {
   tab.type("Shoe size", "22")
   expect tab.count(css(".mouth.sore")) == 0
 }
+
+test "the heel's shadow stops where the screen does" {
+  tab = open_lit_shop()
+  tab.type("Tube position", "260")
+  tab.type("Tube depth", "160")
+  expect drawn(tab, "#cutaway .bone-mark:nth-of-type(2)", "d").starts_with("M-60.0,-90.0 ")
+}
