@@ -124,3 +124,23 @@ test "each picture marks the gap that it prints, and the tube where it is" {
       .starts_with("translate({focus.x.to_fixed(1)},0.0)")
   }
 }
+
+test "from every corner of the tube's travel, both pictures show what falls on the screen" {
+  set_time_limit(120s)
+  setup = Setup { sole: 4, tube: Tube { along: each(70, 260), depth: each(160, 280) } }
+  tab = open_set_to(setup)
+  tab.click("Wiggle")
+  for i, bone in foot.pose(setup, none).bones {
+    mark = "#cutaway .bone-mark:nth-of-type({i + 1})"
+    back = Point { ..bone.back.center, x: bone.back.center.x - bone.back.radius }
+    for (x, point) in [(path_of(tab, mark)[0].x, back), (level_end_of(tab, mark), bone.tip())] {
+      landing = true_shadow(setup.tube, above(point), beside(point)).x
+      expect (x - landing.clamp(-60.0, 290.0)).abs() <= rounding
+    }
+  }
+
+  expect tab.attribute(css("#screen .shadows"), "clip-path") == "url(#glass)"
+  for glass in ["#cutaway .glass", "#glass rect"] {
+    expect (drawn(tab, glass, "x"), drawn(tab, glass, "width")) == ("-60", "350")
+  }
+}
