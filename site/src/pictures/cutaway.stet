@@ -50,7 +50,7 @@ view Cabinet() {
   <rect class="plate" x="-66" y="0" width="362" height="5"/>
 }
 
-// The screen is seen edge on, with a dark mark for each shadow.
+// The screen is seen edge on, with a dark mark for each shadow. The heel's can run off its end.
 view ScreenEdge() {
   <rect
     class="glass"
@@ -63,7 +63,8 @@ view ScreenEdge() {
   if machine.is_on {
     for bone in fitting.posed.bones {
       back = landing(Point { ..bone.back.center, x: bone.back.center.x - bone.back.radius })
-      <path class="bone-mark" d="M{back.text()} v-7 H{landing(bone.tip()).x} v7"/>
+      start = Spot { ..back, x: max(back.x, screen_left) }
+      <path class="bone-mark" d="M{start.text()} v-7 H{landing(bone.tip()).x} v7"/>
     }
   }
 }

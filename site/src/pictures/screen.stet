@@ -1,7 +1,8 @@
 // The glowing screen, which shows only shadows, and those only while the beam is on.
 import icons { Icon }
 import ../rules/fit
-import ../rules/space { length_text }
+import ../rules/optics { screen_back, screen_front }
+import ../rules/space { in_mm, length_text }
 import ../state/fitting
 import ../state/machine
 import ./parts { Bones, Footprint, Nails, Tiles, shoe_path }
@@ -34,7 +35,10 @@ fn look() {
 }
 
 view Shadows() {
-  <g class="shadows">
+  <clipPath id="glass">
+    <rect x={in_mm(screen_back)} y="-60" width={in_mm(screen_front - screen_back)} height="180"/>
+  </clipPath>
+  <g class="shadows" clip-path="url(#glass)">
     <radialGradient id="phosphor">
       <stop offset="0" stop-color="#b8ffcf"/>
       <stop offset="0.5" stop-color="#6fe9a4" stop-opacity="0.92"/>
