@@ -1,5 +1,8 @@
 import test_tabs { css, wait }
 import ../helpers { drawn, open_lit_shop, open_shop, rig, stripe, words }
+import ../rules/optics { Tube }
+import ../rules/setup { Setup }
+import ./tracing { open_set_to, path_of }
 
 with test_tabs
 
@@ -55,4 +58,12 @@ test "the heel's shadow stops where the screen does" {
   tab.type("Tube position", "260")
   tab.type("Tube depth", "160")
   expect drawn(tab, "#cutaway .bone-mark:nth-of-type(2)", "d").starts_with("M-60.0,-90.0 ")
+}
+
+test "zoomed in on the toes, the widest gap from past the toes starts in view" {
+  tab = open_set_to(Setup { size: 25, sole: 4, tube: Tube { along: 260, depth: 160 }, curl: 100 })
+  tab.click("Toes")
+  wait(2s)
+  left = drawn(tab, "#cutaway svg", "viewBox").cut(' ').0.to_float() else panic("it's a number")
+  expect left < path_of(tab, "#cutaway .gap-mark")[0].x
 }
