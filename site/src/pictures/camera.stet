@@ -31,7 +31,7 @@ fn resting_frame(picture: Picture, zoom: Zoom, setup: Setup) -> Frame {
   match (picture, zoom) {
     (:cutaway, :shop) => Frame { left: -330.0, top: -1000.0, width: 1100.0, height: 1364.0 }
     (:cutaway, :foot) => Frame { left: -85.0, top: -164.0, width: 400.0, height: 496.0 }
-    (:cutaway, :toes) => Frame { left: end - 80.0, top: -140.0, width: 162.5, height: 201.5 }
+    (:cutaway, :toes) => Frame { left: end - 85.0, top: -140.0, width: 162.5, height: 201.5 }
     (:screen, :toes) => Frame { left: end - 105.0, top: -24.0, width: 144.0, height: 60.0 }
     (:screen, _) => Frame { left: -65.0, top: -46.0, width: 360.0, height: 150.0 }
     (:outline, :toes) => Frame { left: end - 105.0, top: -21.0, width: 144.0, height: 43.2 }

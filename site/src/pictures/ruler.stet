@@ -4,7 +4,7 @@ import ../state/viewing
 import ./picture { Picture }
 import ./shapes { Spot }
 import ./span { Span }
-import ./stage { Label }
+import ./stage { Label, clear_of_sides }
 
 pub view Ruler(picture: Picture, span: Span) {
   pixel = viewing.pixel(picture)
@@ -60,7 +60,7 @@ fn reading_spot(picture: Picture, span: Span) -> Spot {
   x = middle.x - 80.0 * pixel * angle.sin()
   y = middle.y + (36.0 * angle.cos() + 5.0) * pixel
   Spot {
-    x: x.clamp(frame.left + 70.0 * pixel, frame.left + frame.width - 70.0 * pixel),
+    x: clear_of_sides(picture, x),
     y: y.clamp(frame.top + 18.0 * pixel, frame.top + frame.height - 8.0 * pixel),
   }
 }

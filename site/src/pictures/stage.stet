@@ -40,6 +40,12 @@ pub view Label(picture: Picture, at: Spot, words: Str) {
   <text class="label" transform="translate({at.text()}) scale({scale})">{words}</text>
 }
 
+// Moves a figure's middle in from the picture's sides, far enough for a phone's larger type.
+pub fn clear_of_sides(picture: Picture, x: F64) -> F64 {
+  (frame, margin) = (viewing.frame(picture), 92.0 * viewing.pixel(picture))
+  x.clamp(frame.left + margin, frame.left + frame.width - margin)
+}
+
 // A stripe down a picture from above, which is as wide as the gap.
 pub view GapStripe(picture: Picture, words: Str) {
   frame = viewing.frame(picture)
@@ -57,7 +63,7 @@ pub view GapStripe(picture: Picture, words: Str) {
     <path d="M{back.x},8 V{top} H{front.x} V8"/>
     <Label
       picture={picture}
-      at={Spot { x: (back.x + front.x) / 2.0, y: top - 6.0 * pixel }}
+      at={Spot { x: clear_of_sides(picture, (back.x + front.x) / 2.0), y: top - 6.0 * pixel }}
       words={words}
     />
   </g>
