@@ -49,6 +49,13 @@ test "the page fits a phone, where the controls stay in view" {
   expect tray.height < 170.0 and tray.y + tray.height <= 700.0
 }
 
+test "on a narrower phone, the controls still leave room for the pictures" {
+  set_time_limit(120s)
+  tab = open_shop()
+  tab.resize(360, 640)
+  expect tab.bounding_box(css("#controls")).height < 170.0
+}
+
 test "random use breaks nothing" {
   set_time_limit(120s)
   open_shop().run_random_steps(40)
