@@ -49,11 +49,16 @@ test "the page fits a phone, where the controls stay in view" {
   expect tray.height < 170.0 and tray.y + tray.height <= 700.0
 }
 
-test "on a narrower phone, the controls still leave room for the pictures" {
+test "at every width that has a tray of controls, it's low and its words fit" {
   set_time_limit(120s)
   tab = open_shop()
-  tab.resize(360, 640)
-  expect tab.bounding_box(css("#controls")).height < 170.0
+  tab.click("Wiggle")
+  tab.type("Shoe size", each("17", "25"))
+  for width in [320, 340, 360, 368, 375, 390, 412, 480, 520, 540, 640, 700, 768, 880, 999] {
+    tab.resize(width, 640)
+    expect tab.bounding_box(css("#controls")).height < 170.0
+    expect not tab.overflows_horizontally(css("html, #controls, #controls .name, #beam"))
+  }
 }
 
 test "random use breaks nothing" {
