@@ -43,6 +43,12 @@ section {
   #beam { height: 36px; font-size: 0.8rem }
 }
 
+/* In one column the tray would cover the pictures, so a small phone squeezes in two. */
+@media (width < 390px) {
+  section { grid-template-columns: 1fr 1fr; column-gap: 8px; padding-inline: 6px }
+  .slider, #beam { font-size: min(0.8rem, 3.5vw) }
+}
+
 /* A phone that's on its side has no room to spare for them. */
 @media (height < 540px) {
   section { position: static; order: 0 }
