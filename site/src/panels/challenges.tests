@@ -144,3 +144,11 @@ test "a tab that hasn't heard of a star doesn't take it away by saving its own" 
   tab.reload()
   expect medals_after_a_moment(tab) == "12★4★"
 }
+
+test "a lesson that stays on show doesn't vouch for the shoe that she has on now" {
+  tab = open_shop()
+  win_by_thumb(tab)
+  tab.type("Shoe size", "17")
+  expect words(tab, "#outline .verdict") == "Pinching"
+  expect words(tab, ".aside") == "You found her size, and your thumb didn’t turn a single tile."
+}
