@@ -19,12 +19,13 @@ pub table Challenge.hint(self) -> Str {
   :rule_of_thumb => "The thumb is at the bottom of the page. Keep it down, and try each size."
 }
 
+// A lesson stays on show when the sliders move on, so it mustn't describe their present setting.
 pub table Challenge.lesson(self) -> Str {
   :perfect_lie   => "Sold! The screen showed room to grow, and she limps home."
   :shadows_alone => "That was all the machine. The more the rays slant, the more room they invent."
   :lost_sale     => "From in front, the rays throw the nails back over the toes, and hide real room."
-  :honest_screen => "It’s right only because its errors cancel, and the clerk can’t tell when they do."
-  :rule_of_thumb => "That’s the right shoe, and finding it didn’t turn a single tile."
+  :honest_screen => "It was right only as its errors canceled, and the clerk can’t tell when they do."
+  :rule_of_thumb => "You found her size, and your thumb didn’t turn a single tile."
 }
 
 pub fn Challenge.is_met(self, setup: Setup, beam: Beam, is_thumb_down: Bool) -> Bool {
