@@ -105,3 +105,14 @@ test "the ruler is true, and lies where it was dragged, at every zoom and on a p
     }
   }
 }
+
+test "the keyboard reaches a picture, and its ruler, only while the ruler is out" {
+  tab = open_with_ruler()
+  tab.press_in("Shop", "shift+tab")
+  tab.press("right")
+  expect reading(tab, "outline") == "Ruler: 6.0 mm"
+  tab.press("ctrl+right")
+  expect reading(tab, "outline") == "Ruler: 6.0 mm"
+  tab.click("Ruler")
+  expect tab.count(css("figure [tabindex]")) == 0
+}
