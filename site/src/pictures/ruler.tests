@@ -1,3 +1,4 @@
+import random
 import test_tabs { BrowserTab, css, wait }
 import ../helpers { drawn, open_lit_shop, rig, words }
 
@@ -115,4 +116,27 @@ test "the keyboard reaches a picture, and its ruler, only while the ruler is out
   expect reading(tab, "outline") == "Ruler: 6.0 mm"
   tab.click("Ruler")
   expect tab.count(css("figure [tabindex]")) == 0
+}
+
+test "the keyboard moves either end of any ruler in any direction, and it reads true" {
+  set_time_limit(120s)
+  tab = open_with_ruler()
+  var dice = random.new(1)
+  arrows = [("left", -1.0, 0.0), ("right", 1.0, 0.0), ("up", 0.0, -1.0), ("down", 0.0, 1.0)]
+  gaps = [
+    ("cutaway", 177.0, 182.0, -28.5), ("screen", 192.6, 218.3, 0.0), ("outline", 177.0, 182.0, 0.0),
+  ]
+  for (picture, back, front, level) in gaps {
+    var xs = [back, front], ys = [level, level]
+    for _ in 0..30 {
+      (key, dx, dy) = arrows[dice.below(4)]
+      end = dice.below(2)
+      tab.press_in(css("#{picture} svg"), if end == 0 { "shift+{key}" } else { key })
+      xs[end] += dx
+      ys[end] += dy
+      expect reading(tab, picture) == "Ruler: {(xs[1] - xs[0]).hypot(ys[1] - ys[0]).to_fixed(1)} mm"
+      expect drawn(tab, "#{picture} .ruler g", "transform")
+        .starts_with("translate({xs[0].to_fixed(1)},{ys[0].to_fixed(1)})")
+    }
+  }
 }
