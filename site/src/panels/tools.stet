@@ -30,7 +30,8 @@ pub view Tools() {
     <BonePicker/>
     if measuring.is_out {
       <p>
-        "The ruler starts on each picture’s gap. Drag across a picture to measure anything else."
+        "The ruler starts on each picture’s gap. Drag across a picture to measure anything else. "
+        "Or tab to one: the arrow keys move the ruler’s far end, and with Shift its zero."
       </p>
     }
   </section>

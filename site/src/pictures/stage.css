@@ -37,6 +37,8 @@ h2 { font-size: 1.15rem }
 
 svg { display: block; width: 100%; user-select: none }
 .measuring { cursor: crosshair; touch-action: none }
+.measuring:focus { outline: none }
+.measuring:focus-visible { outline: 4px solid var(--gap); outline-offset: -4px }
 
 .label {
   fill: var(--words);

@@ -20,6 +20,8 @@ pub view Stage(picture: Picture, verdict: Verdict? = none, children: view()) {
       role="img"
       aria-label={picture.title}
       class.measuring={measuring.can_measure(picture)}
+      tabindex={if measuring.can_measure(picture) { 0 } else { none }}
+      on.keydown={measuring.nudge(picture, event)}
       on.pointerdown={measuring.press(picture, event)}
       on.pointermove={measuring.move(event)}
       on.pointerup={measuring.release(event)}

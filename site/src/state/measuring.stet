@@ -59,3 +59,22 @@ pub fn release(event: PointerEvent) {
 pub fn cancel(event: PointerEvent) {
   if @drag?.pointer == event.id { @drag = none }
 }
+
+// An arrow key moves the ruler's far end by a millimeter, or with Shift its zero.
+pub fn nudge(picture: Picture, event: KeyEvent) {
+  if not can_measure(picture) or event.ctrl or event.alt or event.meta { return }
+  (right, down) = match event.key {
+    "ArrowLeft" => (-1.0, 0.0)
+    "ArrowRight" => (1.0, 0.0)
+    "ArrowUp" => (0.0, -1.0)
+    "ArrowDown" => (0.0, 1.0)
+    else => return
+  }
+
+  event.prevent_default()
+  var moved = span_in(picture)
+  edit end = if event.shift { moved.from } else { moved.to }
+  end.x += right
+  end.y += down
+  @laid[picture] = moved
+}
