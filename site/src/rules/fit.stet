@@ -36,8 +36,18 @@ pub fn real_gap(setup: Setup) -> Int {
   setup.shoe_end().x - setup.toe_tip().x
 }
 
+// By similar triangles, how far ahead of the tube a point's shadow lands, to the nearest tenth.
+spec fn thrown(tube: Tube, x: Int, height: Int) -> Int {
+  near = 10 * tube.depth + height
+  (2 * (x - 10 * tube.along) * (10 * tube.depth + 900) + near).floor_div(2 * near)
+}
+
 // From the shadow of the big toe's bone to that of the nail in front of it.
 pub fn apparent_gap(setup: Setup) -> Int {
+  spec nail = 1060 + 40 * setup.size
+  spec bone = min(nail, 1800 - setup.curl) - 40
+  claim result == thrown(setup.tube, nail, 10) - thrown(setup.tube, bone, 10 * setup.sole + 85)
+
   setup.tube.shadow(setup.front_nail()).x - setup.tube.shadow(setup.bone_tip()).x
 }
 
@@ -87,6 +97,14 @@ pub proof fn the_screen_flatters(setup: Setup) {
   claim apparent_gap(setup) >= real_gap(setup) + 40
 
   _ = illusion(setup)
+}
+
+// That 4 mm could be the unseen flesh alone. The nails add to it, and never less for a thicker
+// sole.
+pub proof fn the_nails_invent_room(setup: Setup, thicker: Sole) {
+  require setup.tube.along <= 140 and thicker >= setup.sole
+  claim illusion(setup).low_nails >= 10
+  claim illusion(Setup { ..setup, sole: thicker }).low_nails >= illusion(setup).low_nails
 }
 
 pub proof fn the_machine_changes_nothing_real(setup: Setup, tube: Tube, sole: Sole, curl: Curl) {
