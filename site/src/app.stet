@@ -19,7 +19,7 @@ claim before Exposure.catch_up(_, count) { machine.stored_count returned count }
 
 // Apart from its stars, the page saves only the count that it shows.
 claim never uses Storage.set except [machine.save, stars.save]
-claim never uses machine.save except [machine.reconcile]
+claim never uses machine.save except [machine.reconcile_with]
 claim before machine.save(_, count) { count == machine.spent }
 
 fn reconcile() {

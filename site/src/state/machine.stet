@@ -38,16 +38,20 @@ pub fn switch_beam(to: Beam) { @beam = to }
 
 // Raises the page's count and the two saved ones to the highest of them.
 pub fn reconcile() {
+  @spent.catch_up(stored_count(:unsent))
+  reconcile_with(:local, @saved.has_failed)
+  reconcile_with(:unsent, @spare.has_failed)
+}
+
+fn reconcile_with(area: StorageArea, has_failed: Bool) {
   // It never saves over a higher count.
-  claim before save(area, count) {
-    last stored_count(area) returned found and found.sparks <= count.sparks
+  claim before save(to, count) {
+    last stored_count(to) returned found and found.sparks <= count.sparks
   }
 
-  (local, unsent) = (stored_count(:local), stored_count(:unsent))
-  @spent.catch_up(local)
-  @spent.catch_up(unsent)
-  if local != @spent or @saved.has_failed { save(:local, @spent) }
-  if unsent != @spent or @spare.has_failed { save(:unsent, @spent) }
+  stored = stored_count(area)
+  @spent.catch_up(stored)
+  if stored != @spent or has_failed { save(area, @spent) }
 }
 
 fn save(area: StorageArea, count: Exposure) {
