@@ -8,6 +8,7 @@ import ./pictures/cutaway { Cutaway }
 import ./pictures/outline { Outline }
 import ./pictures/screen { Screen }
 import ./rules/exposure { Exposure }
+import ./rules/progress { Progress }
 import ./state/machine
 import ./state/stars
 
@@ -16,6 +17,13 @@ import ./state/stars
 claim never uses Exposure.pulse except [machine.pulse]
 claim never uses machine.pulse except [machine.fire_pulses]
 claim before Exposure.catch_up(_, count) { machine.stored_count returned count }
+
+// Only its two buttons switch the beam on.
+claim never uses machine.switch_beam except [controls.flip_beam, screen.look]
+
+// Only a held answer earns a star.
+claim never uses Progress.add except [stars.give]
+claim never uses stars.give except [challenges.award]
 
 // Apart from its stars, the page saves only the count that it shows.
 claim never uses Storage.set except [machine.save, stars.save]

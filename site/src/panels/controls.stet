@@ -61,12 +61,12 @@ pub view Controls() {
   </section>
 }
 
+fn flip_beam() {
+  machine.switch_beam(if machine.is_on { :off } else { :on })
+}
+
 view BeamSwitch() {
-  <button
-    id="beam"
-    class.lit={machine.is_on}
-    on.click={machine.switch_beam(if machine.is_on { :off } else { :on })}
-  >
+  <button id="beam" class.lit={machine.is_on} on.click={flip_beam()}>
     <Icon name={icons.power}/>
     if machine.is_on { "Switch the beam off" } else { "Switch the beam on" }
   </button>

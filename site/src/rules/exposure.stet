@@ -15,6 +15,7 @@ pub type Beam = off | on
 // The dose falls with the square of the tube's distance.
 pub fn sparks_per_pulse(depth: Depth) -> Int {
   claim result > 0
+  claim result * depth * depth <= 2_000_000 < (result + 1) * depth * depth
 
   2_000_000 / (depth * depth)
 }
@@ -24,8 +25,10 @@ pub proof fn nearer_costs_more(near: Depth, far: Depth) {
   claim sparks_per_pulse(near) >= sparks_per_pulse(far)
 }
 
-// No other file can write `sparks`, and only `pulse` and `catch_up` do here.
+// No other file can write `sparks`, and no method can lower it.
 pub type Exposure { pub readonly sparks: Size }
+  claim every method { @sparks >= old @sparks }
+
 pub Exposure is Json
 
 pub fn Exposure.new() -> Exposure { Exposure { sparks: 0 } }

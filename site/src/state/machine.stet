@@ -30,6 +30,15 @@ fn stored_count(area: StorageArea) -> Exposure {
       key == "exposure" and json.try_decode<Exposure>(found) == result
     }
 
+  // It doesn't overlook a count that's there, which the page would then save over.
+  claim any Storage.get(from, key) returned found {
+    from == area
+      and key == "exposure"
+      and (if found is some(kept) and json.try_decode<Exposure>(kept) is some(count) {
+        result == count
+      })
+  }
+
   text = Storage.get(area, storage_key) else return Exposure()
   read_count(text) else Exposure()
 }
@@ -38,6 +47,9 @@ pub fn switch_beam(to: Beam) { @beam = to }
 
 // Raises the page's count and the two saved ones to the highest of them.
 pub fn reconcile() {
+  // The prover can't follow a var across a save.
+  tested claim @spent.sparks >= old @spent.sparks
+
   @spent.catch_up(stored_count(:unsent))
   reconcile_with(:local, @saved.has_failed)
   reconcile_with(:unsent, @spare.has_failed)
