@@ -47,12 +47,13 @@ pub fn switch_beam(to: Beam) { @beam = to }
 
 // Raises the page's count and the two saved ones to the highest of them.
 pub fn reconcile() {
-  // The prover can't follow a var across a save.
-  tested claim @spent.sparks >= old @spent.sparks
-
+  earlier = @spent.sparks
   @spent.catch_up(stored_count(:unsent))
   reconcile_with(:local, @saved.has_failed)
   reconcile_with(:unsent, @spare.has_failed)
+
+  // The prover can't follow a var across a save.
+  if @spent.sparks < earlier { panic("the exposure fell") }
 }
 
 fn reconcile_with(area: StorageArea, has_failed: Bool) {
