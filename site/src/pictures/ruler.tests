@@ -140,3 +140,21 @@ test "the keyboard moves either end of any ruler in any direction, and it reads 
     }
   }
 }
+
+// From past the toes, a near tube throws the front nail's shadow 16.6 mm behind the bone's.
+fn open_on_overlap() -> BrowserTab {
+  tab = open_lit_shop()
+  tab.click("Ruler")
+  tab.type("Shoe size", "17")
+  tab.type("Sole thickness", "24")
+  tab.type("Tube position", "260")
+  tab.type("Tube depth", "160")
+  wait(2s)
+  tab
+}
+
+test "a ruler that rests on a negative gap calls it an overlap" {
+  tab = open_on_overlap()
+  expect words(tab, "#screen .gap .label") == "Looks like −16.6 mm"
+  expect words(tab, ".ruler .label") == "Ruler: 0.0 mm | Ruler: 16.6 mm overlap | Ruler: 0.0 mm"
+}
