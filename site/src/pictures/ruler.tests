@@ -1,6 +1,9 @@
 import random
 import test_tabs { BrowserTab, css, wait }
 import ../helpers { drawn, open_lit_shop, rig, words }
+import ../rules/optics { Tube }
+import ../rules/setup { Setup }
+import ./tracing { drawn_setups, set_to }
 
 with test_tabs
 
@@ -157,4 +160,52 @@ test "a ruler that rests on a negative gap calls it an overlap" {
   tab = open_on_overlap()
   expect words(tab, "#screen .gap .label") == "Looks like −16.6 mm"
   expect words(tab, ".ruler .label") == "Ruler: 0.0 mm | Ruler: 16.6 mm overlap | Ruler: 0.0 mm"
+}
+
+// What a ruler should say of the gap that a picture prints, such as "Really 5.0 mm, toes curled".
+fn reading_for(printed: Str) -> Text {
+  figure = printed.cut_text(" mm").0.cut_last(' ').1 else panic("there's no figure")
+  if figure.strip_prefix("−") is some(overlap) { return "Ruler: {overlap} mm overlap" }
+  "Ruler: {figure} mm"
+}
+
+test "each resting ruler says what its picture prints, sign and all" {
+  set_time_limit(120s)
+  tab = open_with_ruler()
+
+  // These take the apparent gap through zero.
+  sweep = List.filled_by(8, step => Setup { tube: Tube { along: 250 + step, depth: 161 } })
+  var seen = Set<Text>()
+  for setup in drawn_setups(30) + sweep {
+    set_to(tab, setup)
+    real = reading_for(words(tab, "#outline .gap .label"))
+    apparent = reading_for(words(tab, "#screen .gap .label"))
+    expect words(tab, ".ruler .label") == "{real} | {apparent} | {real}"
+    _ = seen.add(apparent)
+  }
+
+  expect seen.has("Ruler: 0.0 mm") and seen.has("Ruler: 0.1 mm overlap")
+}
+
+test "a ruler that's been moved gives a plain length, even back on the overlap" {
+  set_time_limit(120s)
+  tab = open_on_overlap()
+  screen = css("#screen svg")
+  if each(false, true) {
+    tab.press_in(screen, "left")
+    expect reading(tab, "screen") == "Ruler: 17.6 mm"
+    tab.press("right")
+  } else {
+    tab.point_at(screen, 143.0, 0.0)
+    tab.pointer_down()
+    expect reading(tab, "screen") == "Ruler: 16.6 mm overlap"
+    tab.point_at(screen, 127.0, 0.0)
+    expect reading(tab, "screen") == "Ruler: 16.6 mm"
+    tab.pointer_up()
+  }
+
+  expect reading(tab, "screen") == "Ruler: 16.6 mm"
+  tab.click("Ruler")
+  tab.click("Ruler")
+  expect reading(tab, "screen") == "Ruler: 16.6 mm overlap"
 }

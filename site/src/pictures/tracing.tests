@@ -1,5 +1,6 @@
 // Reads shapes back from the pictures, and says where their shadows should be. It's all in
 // millimeters, and shares no arithmetic with the page.
+import random
 import test_tabs { BrowserTab, wait }
 import ../helpers { drawn, open_lit_shop }
 import ../rules/optics { Tube }
@@ -13,17 +14,39 @@ pub const setups = [
   Setup { size: 21, sole: 13, tube: Tube { along: 137, depth: 203 }, curl: 35 },
 ]
 
+// Those, the two with the least and the most apparent gap, and some more at random.
+pub fn drawn_setups(count: Int) -> List<Setup> {
+  var dice = random.new(1927)
+  var all: List<Setup> = [
+    Setup { size: 17, sole: 24, tube: Tube { along: 260, depth: 160 }, curl: 0 },
+    Setup { size: 25, sole: 24, tube: Tube { along: 70, depth: 160 }, curl: 100 },
+  ]
+  all.extend(setups)
+  for _ in 0..count {
+    tube = Tube { along: 70 + dice.below(191), depth: 160 + dice.below(121) }
+    all.push(
+      Setup { size: 17 + dice.below(9), sole: 4 + dice.below(21), tube, curl: dice.below(101) }
+    )
+  }
+
+  all
+}
+
 // A drawn coordinate is rounded to a tenth.
 pub const rounding = 0.0501
 
-// The toes are left in the middle of a wiggle.
-pub fn open_set_to(setup: Setup) -> BrowserTab {
-  tab = open_lit_shop()
+pub fn set_to(tab: BrowserTab, setup: Setup) {
   tab.type("Shoe size", "{setup.size}")
   tab.type("Sole thickness", "{setup.sole}")
   tab.type("Tube position", "{setup.tube.along}")
   tab.type("Tube depth", "{setup.tube.depth}")
   tab.type("Toe curl", "{setup.curl}")
+}
+
+// The toes are left in the middle of a wiggle.
+pub fn open_set_to(setup: Setup) -> BrowserTab {
+  tab = open_lit_shop()
+  set_to(tab, setup)
   wait(400ms)
   tab
 }
