@@ -6,12 +6,13 @@ import ./shapes { Spot }
 import ./span { Span }
 import ./stage { Label, clear_of_sides }
 
-pub view Ruler(picture: Picture, span: Span) {
+pub view Ruler(picture: Picture, span: Span, is_resting: Bool) {
   pixel = viewing.pixel(picture)
   angle = span.from.angle_to(span.to)
   measured = span.from.distance_to(span.to)
   length = max(30, (span.length() / mm / 10 + 1) * 10)
   (tick, numbered) = spacing(pixel)
+  overlap = if is_resting and span.runs_backward() { " overlap" } else { "" }
 
   <g class="ruler">
     <g transform="translate({span.from.text()}) rotate({angle.to_degrees().to_fixed(1)})">
@@ -30,7 +31,7 @@ pub view Ruler(picture: Picture, span: Span) {
     <Label
       picture={picture}
       at={reading_spot(picture, span)}
-      words="Ruler: {length_text(span.length())}"
+      words="Ruler: {length_text(span.length())}{overlap}"
     />
   </g>
 }

@@ -10,6 +10,8 @@ pub data Span { from: Spot, to: Spot }
 
 pub fn Span.length(self) -> Int { nearest(@from.distance_to(@to) * F64(mm)) }
 
+pub fn Span.runs_backward(self) -> Bool { @to.x < @from.x }
+
 pub fn across_gap(picture: Picture, setup: Setup) -> Span {
   (from, to) = picture.gap(setup)
   Span { from, to }

@@ -29,7 +29,11 @@ pub view Stage(picture: Picture, verdict: Verdict? = none, children: view()) {
     >
       children()
       if measuring.can_measure(picture) {
-        <Ruler picture={picture} span={measuring.span_in(picture)}/>
+        <Ruler
+          picture={picture}
+          span={measuring.span_in(picture)}
+          is_resting={measuring.is_resting(picture)}
+        />
       }
     </svg>
   </figure>

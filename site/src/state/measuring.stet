@@ -27,10 +27,16 @@ pub fn toggle() {
 // There's nothing to measure on a dark screen.
 pub fn can_measure(picture: Picture) -> Bool { @is_out and (picture != :screen or machine.is_on) }
 
-// The ruler stays on a picture's gap until it's been laid somewhere else.
-pub fn span_in(picture: Picture) -> Span {
+fn moved_in(picture: Picture) -> Span? {
   if @drag is some(drag) and drag.picture == picture and drag.drawn is some(drawn) { return drawn }
-  @laid.get(picture) else across_gap(picture, fitting.current)
+  @laid.get(picture)
+}
+
+// The ruler rests on a picture's gap until it's been moved.
+pub fn is_resting(picture: Picture) -> Bool { moved_in(picture) is none }
+
+pub fn span_in(picture: Picture) -> Span {
+  moved_in(picture) else across_gap(picture, fitting.current)
 }
 
 pub fn press(picture: Picture, event: PointerEvent) {
