@@ -3,6 +3,7 @@ import test_tabs { BrowserTab, css, wait }
 import ../helpers { drawn, open_lit_shop, rig, words }
 import ../rules/optics { Tube }
 import ../rules/setup { Setup }
+import ./shapes { Spot }
 import ./tracing { drawn_setups, set_to }
 
 with test_tabs
@@ -208,4 +209,49 @@ test "a ruler that's been moved gives a plain length, even back on the overlap" 
   tab.click("Ruler")
   tab.click("Ruler")
   expect reading(tab, "screen") == "Ruler: 16.6 mm overlap"
+}
+
+// Where an SVG transform's turns and scales take a direction.
+fn transformed(direction: Spot, transform: Str) -> Spot {
+  var to = direction
+  for step in transform.split(')').list().reversed() {
+    (name, some(inside)) = step.trim().cut('(') else continue
+    numbers = inside.split(' ').list().filter_map(word => word.to_float())
+    if name == "scale" {
+      to = Spot { x: to.x * numbers[0], y: to.y * numbers[numbers.size - 1] }
+    }
+
+    if name == "rotate" {
+      (sin, cos) = (numbers[0].to_radians().sin(), numbers[0].to_radians().cos())
+      to = Spot { x: to.x * cos - to.y * sin, y: to.x * sin + to.y * cos }
+    }
+  }
+
+  to
+}
+
+// A ruler's first and last numbers aren't mirrored, and lean by no more than a right angle.
+fn expect_upright(tab: BrowserTab, picture: Str) {
+  ruler = "#{picture} .ruler"
+  groups = ["{ruler} > g", "{ruler} > g > g"].filter(group => tab.count(css(group)) > 0)
+  around = groups.map(group => drawn(tab, group, "transform")).join(" ")
+  for which in ["first", "last"] {
+    transform = around + drawn(tab, "{ruler} g text:{which}-of-type", "transform")
+    along = transformed(Spot { x: 1.0, y: 0.0 }, transform)
+    down = transformed(Spot { x: 0.0, y: 1.0 }, transform)
+    expect along.x > -0.001
+    expect along.x * down.y - along.y * down.x > 0.0
+  }
+}
+
+test "the numbers are upright on an overlap, and after a drag from right to left" {
+  set_time_limit(120s)
+  expect_upright(open_on_overlap(), "screen")
+
+  tab = open_lit_shop()
+  tab.click("Ruler")
+  wait(2s)
+  measure(tab, "outline", (182.0, 0.0), (132.0, 0.0))
+  expect reading(tab, "outline") == "Ruler: 50.0 mm"
+  expect_upright(tab, "outline")
 }
