@@ -255,3 +255,29 @@ test "the numbers are upright on an overlap, and after a drag from right to left
   expect reading(tab, "outline") == "Ruler: 50.0 mm"
   expect_upright(tab, "outline")
 }
+
+test "the numbers are upright in every picture, whichever way the ruler points" {
+  set_time_limit(120s)
+  tab = open_with_ruler()
+  for picture in ["cutaway", "screen", "outline"] {
+    expect_upright(tab, picture)
+
+    // This brings the far end to the zero, and then walks it round a square about that.
+    length = if picture == "screen" { 26 } else { 5 }
+    walk = [
+      ("left", length),
+      ("up", 3),
+      ("left", 3),
+      ("down", 6),
+      ("right", 6),
+      ("up", 6),
+      ("left", 3),
+    ]
+    for (key, presses) in walk {
+      for _ in 0..presses {
+        tab.press_in(css("#{picture} svg"), key)
+        expect_upright(tab, picture)
+      }
+    }
+  }
+}
