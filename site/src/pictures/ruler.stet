@@ -12,21 +12,29 @@ pub view Ruler(picture: Picture, span: Span, is_resting: Bool) {
   measured = span.from.distance_to(span.to)
   length = max(30, (span.length() / mm / 10 + 1) * 10)
   (tick, numbered) = spacing(pixel)
-  overlap = if is_resting and span.runs_backward() { " overlap" } else { "" }
+  overlap = if is_resting and span.heading() < 0.0 { " overlap" } else { "" }
+
+  // A ruler that runs backward is turned over, so that it still hangs down with its numbers
+  // upright.
+  heading = span.heading()
 
   <g class="ruler">
     <g transform="translate({span.from.text()}) rotate({angle.to_degrees().to_fixed(1)})">
-      <rect
-        x={-7.0 * pixel}
-        width={F64(length) + 17.0 * pixel}
-        height={24.0 * pixel}
-        rx={2.0 * pixel}
-      />
-      <path class="ticks" d={ticks(length, tick, pixel)}/>
-      for at in 0..=length by numbered {
-        <text transform="translate({at} {20.0 * pixel}) scale({pixel})">"{at}"</text>
-      }
-      <path class="jaws" d="M0,{-9.0 * pixel} V0 H{measured.to_fixed(1)} V{-9.0 * pixel}"/>
+      <g transform="scale(1 {heading})">
+        <rect
+          x={-7.0 * pixel}
+          width={F64(length) + 17.0 * pixel}
+          height={24.0 * pixel}
+          rx={2.0 * pixel}
+        />
+        <path class="ticks" d={ticks(length, tick, pixel)}/>
+        for at in 0..=length by numbered {
+          <text transform="translate({at} {16.6 * pixel}) scale({heading * pixel} {pixel})" y="3.4">
+            "{at}"
+          </text>
+        }
+        <path class="jaws" d="M0,{-9.0 * pixel} V0 H{measured.to_fixed(1)} V{-9.0 * pixel}"/>
+      </g>
     </g>
     <Label
       picture={picture}
@@ -58,8 +66,8 @@ fn reading_spot(picture: Picture, span: Span) -> Spot {
   (frame, pixel) = (viewing.frame(picture), viewing.pixel(picture))
   angle = span.from.angle_to(span.to)
   middle = span.from.step(angle, span.from.distance_to(span.to) / 2.0)
-  x = middle.x - 80.0 * pixel * angle.sin()
-  y = middle.y + (36.0 * angle.cos() + 5.0) * pixel
+  x = middle.x - 80.0 * pixel * angle.sin() * span.heading()
+  y = middle.y + (36.0 * angle.cos() * span.heading() + 5.0) * pixel
   Spot {
     x: clear_of_sides(picture, x),
     y: y.clamp(frame.top + 18.0 * pixel, frame.top + frame.height - 8.0 * pixel),

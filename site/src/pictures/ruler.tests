@@ -29,7 +29,7 @@ fn measure(tab: BrowserTab, picture: Str, from: (F64, F64), to: (F64, F64)) {
 test "the ruler starts on each gap and follows it, but can't read a dark screen" {
   tab = open_with_ruler()
   expect words(tab, ".ruler .label") == "Ruler: 5.0 mm | Ruler: 25.7 mm | Ruler: 5.0 mm"
-  expect drawn(tab, "#screen .ruler g", "transform") == "translate(192.6,0.0) rotate(0.0)"
+  expect drawn(tab, "#screen .ruler > g", "transform") == "translate(192.6,0.0) rotate(0.0)"
   expect drawn(tab, "#screen .jaws", "d").contains("H25.7")
   ticks = drawn(tab, "#screen .ticks", "d")
   expect ticks.replace(",0 v6.00", "").replace(",0 v4.20", "") == "M0 M5 M10 M15 M20 M25 M30 "
@@ -43,7 +43,7 @@ test "a rough drag clings to the shadows, from above or from the side" {
   set_time_limit(120s)
   tab = open_with_ruler()
   measure(tab, "screen", (220.0, 2.0), (191.0, -2.0))
-  expect drawn(tab, "#screen .ruler g", "transform") == "translate(218.3,0.0) rotate(180.0)"
+  expect drawn(tab, "#screen .ruler > g", "transform") == "translate(218.3,0.0) rotate(180.0)"
   measure(tab, "cutaway", (190.0, -92.0), (221.0, -88.0))
   expect reading(tab, "screen") == "Ruler: 25.7 mm" and reading(tab, "cutaway") == "Ruler: 25.7 mm"
 }
@@ -103,7 +103,7 @@ test "the ruler is true, and lies where it was dragged, at every zoom and on a p
       for (rise, angle) in [(16.0, "53.1"), (-16.0, "-53.1")] {
         measure(tab, picture, (x, 4.0), (x + 12.0, 4.0 + rise))
         expect reading(tab, picture) == "Ruler: 20.0 mm"
-        expect drawn(tab, "#{picture} .ruler g", "transform")
+        expect drawn(tab, "#{picture} .ruler > g", "transform")
           == "translate({x.to_fixed(1)},4.0) rotate({angle})"
         expect drawn(tab, "#{picture} .jaws", "d").contains("H20.0 ")
       }
@@ -139,7 +139,7 @@ test "the keyboard moves either end of any ruler in any direction, and it reads 
       xs[end] += dx
       ys[end] += dy
       expect reading(tab, picture) == "Ruler: {(xs[1] - xs[0]).hypot(ys[1] - ys[0]).to_fixed(1)} mm"
-      expect drawn(tab, "#{picture} .ruler g", "transform")
+      expect drawn(tab, "#{picture} .ruler > g", "transform")
         .starts_with("translate({xs[0].to_fixed(1)},{ys[0].to_fixed(1)})")
     }
   }
@@ -233,8 +233,7 @@ fn transformed(direction: Spot, transform: Str) -> Spot {
 // A ruler's first and last numbers aren't mirrored, and lean by no more than a right angle.
 fn expect_upright(tab: BrowserTab, picture: Str) {
   ruler = "#{picture} .ruler"
-  groups = ["{ruler} > g", "{ruler} > g > g"].filter(group => tab.count(css(group)) > 0)
-  around = groups.map(group => drawn(tab, group, "transform")).join(" ")
+  around = drawn(tab, "{ruler} > g", "transform") + drawn(tab, "{ruler} > g > g", "transform")
   for which in ["first", "last"] {
     transform = around + drawn(tab, "{ruler} g text:{which}-of-type", "transform")
     along = transformed(Spot { x: 1.0, y: 0.0 }, transform)
