@@ -1,5 +1,5 @@
 import random
-import test_tabs { BrowserTab, css, wait }
+import test_tabs { BoundingBox, BrowserTab, css, wait }
 import ../helpers { drawn, open_lit_shop, rig, words }
 import ../rules/optics { Tube }
 import ../rules/setup { Setup }
@@ -279,4 +279,41 @@ test "the numbers are upright in every picture, whichever way the ruler points" 
       }
     }
   }
+}
+
+fn widened(box: BoundingBox, by: F64) -> BoundingBox {
+  BoundingBox {
+    x: box.x - by,
+    y: box.y - by,
+    width: box.width + 2.0 * by,
+    height: box.height + 2.0 * by,
+  }
+}
+
+// These are in the order of the pictures.
+const front_nails = "#cutaway .nail.front, .nails circle:first-child"
+
+fn expect_nails_in_sight(tab: BrowserTab) {
+  nails = tab.bounding_boxes(css(front_nails))
+  blades = tab.bounding_boxes(css(".ruler > g"))
+  labels = tab.bounding_boxes(css(".ruler .label"))
+  expect nails.size == 3 and blades.size == 3 and labels.size == 3
+  for i, nail in nails {
+    expect not blades[i].overlaps(widened(nail, 0.5))
+
+    // A label's halo isn't part of its box.
+    expect not widened(labels[i], 2.5).overlaps(nail)
+  }
+}
+
+test "the front nail is in sight on an overlap, and under a 14 mm sole" {
+  set_time_limit(120s)
+  tab = open_lit_shop()
+  tab.click("Ruler")
+  tab.type("Sole thickness", "14")
+  tab.type("Toe curl", "100")
+  wait(2s)
+  expect words(tab, ".ruler .label") == "Ruler: 12.0 mm | Ruler: 23.7 mm | Ruler: 12.0 mm"
+  expect_nails_in_sight(tab)
+  expect_nails_in_sight(open_on_overlap())
 }
