@@ -317,3 +317,25 @@ test "the front nail is in sight on an overlap, and under a 14 mm sole" {
   expect_nails_in_sight(tab)
   expect_nails_in_sight(open_on_overlap())
 }
+
+test "a resting ruler leaves the front nail and the gap's figure in sight, and its label whole" {
+  set_time_limit(120s)
+  tab = open_lit_shop()
+  tab.resize(each(360, 1366), 2400)
+  tab.click("Wiggle")
+  tab.click("Ruler")
+  tab.click(each("Shop", "Foot", "Toes"))
+  wait(2s)
+  frames = tab.bounding_boxes(css("figure > svg"))
+  for setup in drawn_setups(8) {
+    set_to(tab, setup)
+    expect_nails_in_sight(tab)
+    figures = tab.bounding_boxes(css(":is(.gap, .gap-rays) .label"))
+    blades = tab.bounding_boxes(css(".ruler rect"))
+    for i, label in tab.bounding_boxes(css(".ruler .label")) {
+      expect not label.overlaps(figures[i]) and not blades[i].overlaps(figures[i])
+      expect frames[i].x <= label.x and label.x + label.width <= frames[i].x + frames[i].width
+      expect frames[i].y <= label.y and label.y + label.height <= frames[i].y + frames[i].height
+    }
+  }
+}
