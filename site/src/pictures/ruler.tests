@@ -326,10 +326,10 @@ test "a resting ruler leaves the front nail and the gap's figure in sight, and i
   tab.click("Ruler")
   tab.click(each("Shop", "Foot", "Toes"))
   wait(2s)
-  frames = tab.bounding_boxes(css("figure > svg"))
   for setup in drawn_setups(8) {
     set_to(tab, setup)
     expect_nails_in_sight(tab)
+    frames = tab.bounding_boxes(css("figure > svg"))
     figures = tab.bounding_boxes(css(":is(.gap, .gap-rays) .label"))
     blades = tab.bounding_boxes(css(".ruler rect"))
     for i, label in tab.bounding_boxes(css(".ruler .label")) {
