@@ -11,7 +11,7 @@
 .toe { stroke: var(--skin) }
 .flesh-edge { fill: none; stroke: #7c4a33; stroke-width: 1.2 }
 .flesh { fill: var(--skin) }
-.nails { fill: var(--ink) }
+.nails { fill: var(--ink); pointer-events: none }
 
 /* From the side the toes overlap, so the small ones are fainter than the one that's measured. */
 .bones-cutaway .lesser { opacity: 0.35 }

@@ -315,7 +315,11 @@ test "the front nail is in sight on an overlap, and under a 14 mm sole" {
   wait(2s)
   expect words(tab, ".ruler .label") == "Ruler: 12.0 mm | Ruler: 23.7 mm | Ruler: 12.0 mm"
   expect_nails_in_sight(tab)
-  expect_nails_in_sight(open_on_overlap())
+
+  // There the nail's shadow lies within the bone's, so it has to be drawn later.
+  overlapping = open_on_overlap()
+  expect_nails_in_sight(overlapping)
+  expect overlapping.count(css("#screen .bones ~ .nails")) == 1
 }
 
 test "a resting ruler leaves the front nail and the gap's figure in sight, and its label whole" {

@@ -47,12 +47,14 @@ view Shadows() {
     <ellipse cx="125" cy="24" rx="270" ry="125" fill="url(#phosphor)"/>
     <path class="sole" d={shoe_path(:screen, fitting.current)}/>
     <Footprint picture={:screen}/>
+    <Bones picture={:screen}/>
+
+    // A nail is denser than bone, so its shadow shows even where the two overlap.
     <Nails picture={:screen}/>
     <GapStripe
       picture={:screen}
       words="Looks like {length_text(fit.apparent_gap(fitting.current))}"
     />
-    <Bones picture={:screen}/>
     <Ray picture={:screen}/>
   </g>
 }
