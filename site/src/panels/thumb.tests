@@ -57,3 +57,19 @@ test "in every size, the thumb, the outline and her face agree on the fit" {
     expect tab.count(css(".mouth.sore")) == if size < 22 { 1 } else { 0 }
   }
 }
+
+test "the thumb’s figure is the room with her toes flat, and its sentence has the gap that’s felt" {
+  tab = open_shop()
+  tab.click("Press with your thumb")
+  for (size, curl, reading, felt) in [
+    ("19", "100", "2.0 mm | Pinching", "12.0"),
+    ("22", "50", "14.0 mm | Perfect fit", "19.0"),
+    ("17", "0", "−6.0 mm | Pinching", "0.0"),
+  ] {
+    tab.type("Shoe size", size)
+    tab.type("Toe curl", curl)
+    expect words(tab, "#thumb .reading > *") == reading
+    expect words(tab, "#thumb .measure") == "Room with her toes flat"
+    expect tab.has_text(css("#thumb .feeling"), "the gap that you feel is {felt} mm.")
+  }
+}
