@@ -73,3 +73,29 @@ test "the thumb’s figure is the room with her toes flat, and its sentence has 
     expect tab.has_text(css("#thumb .feeling"), "the gap that you feel is {felt} mm.")
   }
 }
+
+fn tenths_in(figure: Str) -> Int {
+  figure.replace("−", "-").replace(".", "").replace(" mm", "").to_int() else panic("it's no length")
+}
+
+test "in every size and curl, the thumb judges the figure that it shows, and feels the real gap" {
+  set_time_limit(120s)
+  tab = open_shop()
+  tab.click("Press with your thumb")
+  for size in 17..=25 {
+    tab.type("Shoe size", "{size}")
+    for curl in [0, 1, 20, 39, 60, 81, 100] {
+      tab.type("Toe curl", "{curl}")
+      figure = words(tab, "#thumb .reading b")
+      expect words(tab, "#thumb .verdict") == fit.verdict_on(tenths_in(figure)).label
+      expect figure == words(tab, "#ledger .cause-room b")
+
+      real = words(tab, "#outline .gap .label")
+      if real.strip_suffix(", toes curled") is some(gap) {
+        expect tab.has_text(css("#thumb .feeling"), gap.replace("Really", "you feel is"))
+      } else {
+        expect real == "Really {figure}" and tab.has_text(css("#thumb .feeling"), "toes are flat")
+      }
+    }
+  }
+}
