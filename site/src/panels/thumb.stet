@@ -32,8 +32,9 @@ pub view Thumb() {
       </button>
       <div class="finding" role="status">
         if fitting.is_thumb_down {
+          <p class="measure">"Room with her toes flat"</p>
           <p class="reading">
-            <b>{length_text(fit.real_gap(fitting.current))}</b>
+            <b>{length_text(fit.room(fitting.current))}</b>
             <span class="verdict verdict-{verdict.name}">{verdict.label}</span>
           </p>
           <p class="feeling">{knuckles(fitting.current)} {advice(verdict)}</p>
@@ -52,7 +53,8 @@ fn knuckles(setup: Setup) -> Text {
     "leave {length_text(room)}"
   }
 
-  "You can feel that her toes are bunched. Laid flat, they’d {laid_flat}. "
+  "Her toes are bunched, and the gap that you feel is {length_text(fit.real_gap(setup))}. "
+    + "Laid flat, they’d {laid_flat}. "
 }
 
 table advice(verdict: Verdict) -> Str {

@@ -3,12 +3,12 @@ import ../helpers { drawn, open_shop, rig, stripe, words }
 
 with test_tabs
 
-test "the thumb finds the real gap, notices curled toes, and costs nothing" {
+test "the thumb finds the room, notices curled toes, and costs nothing" {
   tab = open_shop()
   rig(tab)
   tab.click("Press with your thumb")
   wait(1s)
-  expect words(tab, "#thumb .reading > *") == "5.0 mm | Pinching"
+  expect words(tab, "#thumb .reading > *") == "2.0 mm | Pinching"
   expect tab.has_text(css("#thumb .feeling"), "Laid flat, they’d leave 2.0 mm.")
   expect stripe(tab, "thumb") == ("177", "5.0")
   expect words(tab, "#wall .total b") == "0.00"
@@ -18,7 +18,7 @@ test "a perfect gap that’s made by curling doesn’t fool the thumb" {
   tab = open_shop()
   tab.click(css("#thumb .picture"))
   tab.type("Toe curl", "100")
-  expect words(tab, "#thumb .reading > *") == "12.0 mm | Pinching"
+  expect words(tab, "#thumb .reading > *") == "2.0 mm | Pinching"
   tab.type("Shoe size", "17")
   expect tab.has_text(css("#thumb .feeling"), "they’d need 6.0 mm more shoe.")
 }
@@ -38,9 +38,9 @@ test "the thumb dents a good shoe until it’s lifted" {
 test "in every size, the thumb, the outline and her face agree on the fit" {
   tab = open_shop()
   tab.click("Press with your thumb")
-  for (size, label, gap, verdict, saying) in [
-    (17, "8½ · 174 mm", "0.0", "Pinching", "a bigger pair"),
-    (18, "9 · 178 mm", "0.0", "Pinching", "a bigger pair"),
+  for (size, label, room, verdict, saying) in [
+    (17, "8½ · 174 mm", "−6.0", "Pinching", "a bigger pair"),
+    (18, "9 · 178 mm", "−2.0", "Pinching", "a bigger pair"),
     (19, "9½ · 182 mm", "2.0", "Pinching", "a bigger pair"),
     (20, "10 · 186 mm", "6.0", "Too snug", "hurt by spring"),
     (21, "10½ · 190 mm", "10.0", "Too snug", "hurt by spring"),
@@ -51,7 +51,7 @@ test "in every size, the thumb, the outline and her face agree on the fit" {
   ] {
     tab.type("Shoe size", "{size}")
     expect tab.is_visible(label)
-    expect words(tab, "#thumb .reading > *") == "{gap} mm | {verdict}"
+    expect words(tab, "#thumb .reading > *") == "{room} mm | {verdict}"
     expect tab.has_text(css("#thumb .feeling"), saying)
     expect words(tab, "#outline .verdict") == verdict
     expect tab.count(css(".mouth.sore")) == if size < 22 { 1 } else { 0 }
