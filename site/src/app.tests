@@ -1,4 +1,4 @@
-import test_tabs { TabStorageArea, css, open_blank_tab, wait }
+import test_tabs { BrowserTab, TabStorageArea, css, open_blank_tab, wait }
 import ./helpers { drawn, open_shop, rig, stripe, words }
 
 with test_tabs
@@ -59,6 +59,24 @@ test "at every width that has a tray of controls, it's low and its words fit" {
     expect tab.bounding_box(css("#controls")).height < 170.0
     expect not tab.overflows_horizontally(css("html, #controls, #controls .name, #beam"))
   }
+}
+
+fn expect_in_view(tab: BrowserTab, selector: Str, width: Int, height: Int) {
+  for box in tab.bounding_boxes(css(selector)) {
+    expect 0.0 <= box.x and box.x + box.width <= F64(width)
+    expect 0.0 <= box.y and box.y + box.height <= F64(height)
+  }
+}
+
+const first_screen = ["#cutaway", "#screen", "#outline", "#controls", "#tools"]
+
+test "at 1366×768 the first screen has the pictures, the sliders and the tools" {
+  set_time_limit(120s)
+  tab = open_shop()
+  tab.resize(1366, 768)
+  expect words(tab, "#tools button") == "Shop | Foot | Toes | Ruler"
+  expect tab.has_text(css("#tools"), "Touch any bone")
+  for part in first_screen { expect_in_view(tab, part, 1366, 768) }
 }
 
 test "random use breaks nothing" {
