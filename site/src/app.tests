@@ -79,6 +79,18 @@ test "at 1366×768 the first screen has the pictures, the sliders and the tools"
   for part in first_screen { expect_in_view(tab, part, 1366, 768) }
 }
 
+test "so does that of any wide window that's 720 px high or more" {
+  set_time_limit(120s)
+  tab = open_shop()
+  tab.click("Wiggle")
+  for width in [1000, 1024, 1100, 1140, 1200, 1280, 1366, 1440, 1536, 1920, 2560] {
+    for height in [720, 768, 800, 864, 900, 950, 1080] {
+      tab.resize(width, height)
+      expect_in_view(tab, first_screen.join(", "), width, height)
+    }
+  }
+}
+
 test "random use breaks nothing" {
   set_time_limit(120s)
   open_shop().run_random_steps(40)
