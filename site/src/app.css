@@ -2,7 +2,9 @@ main {
   display: grid;
   grid-template-columns: 232px minmax(0, 1fr);
   gap: 12px;
-  max-width: 1560px;
+
+  /* The pictures get a pixel taller for every two of width. This keeps the tools under them in view. */
+  max-width: clamp(1140px, 204vh - 328px, 1560px);
   margin: 0 auto;
   padding: 12px 14px 32px;
   background: none;
