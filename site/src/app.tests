@@ -1,5 +1,5 @@
-import test_tabs { BrowserTab, TabStorageArea, css, open_blank_tab, wait }
-import ./helpers { drawn, open_shop, rig, stripe, words }
+import test_tabs { TabStorageArea, css, open_blank_tab, wait }
+import ./helpers { drawn, expect_in_view, open_shop, rig, stripe, words }
 
 with test_tabs
 
@@ -58,13 +58,6 @@ test "at every width that has a tray of controls, it's low and its words fit" {
     tab.resize(width, 640)
     expect tab.bounding_box(css("#controls")).height < 170.0
     expect not tab.overflows_horizontally(css("html, #controls, #controls .name, #beam"))
-  }
-}
-
-fn expect_in_view(tab: BrowserTab, selector: Str, width: Int, height: Int) {
-  for box in tab.bounding_boxes(css(selector)) {
-    expect 0.0 <= box.x and box.x + box.width <= F64(width)
-    expect 0.0 <= box.y and box.y + box.height <= F64(height)
   }
 }
 

@@ -31,3 +31,10 @@ pub fn open_lit_shop() -> BrowserTab {
   tab.click("Switch the beam on")
   tab
 }
+
+pub fn expect_in_view(tab: BrowserTab, selector: Str, width: Int, height: Int) {
+  for box in tab.bounding_boxes(css(selector)) {
+    expect 0.0 <= box.x and box.x + box.width <= F64(width)
+    expect 0.0 <= box.y and box.y + box.height <= F64(height)
+  }
+}
