@@ -1,5 +1,6 @@
 import test_tabs { BrowserTab, css, wait }
 import ../helpers { expect_in_view, open_lit_shop, words }
+import ../pictures/tracing { drawn_setups, set_to }
 
 with test_tabs
 
@@ -29,4 +30,40 @@ test "a phone shows both verdicts with the sliders, and has room for the cutaway
 
   tab.click("Switch the beam off")
   expect verdicts(tab) == "True fit | Pinching"
+}
+
+test "the tray's verdicts are always the pictures', and the clerk has one only with the beam on" {
+  set_time_limit(120s)
+  tab = open_lit_shop()
+  tab.resize(360, 640)
+  for setup in drawn_setups(10) {
+    set_to(tab, setup)
+    (clerk, truth) = (words(tab, "#screen .verdict"), words(tab, "#outline .verdict"))
+    expect verdicts(tab) == "Clerk says | {clerk} | True fit | {truth}"
+    tab.click("Switch the beam off")
+    expect verdicts(tab) == "True fit | {truth}"
+    tab.click("Switch the beam on")
+  }
+}
+
+test "wherever there's a tray, both verdicts are in view with it, all the way down the page" {
+  set_time_limit(120s)
+  tab = open_lit_shop()
+  tab.click("Wiggle")
+
+  // Both then have the longest words.
+  tab.type("Shoe size", "22")
+  tab.type("Sole thickness", "4")
+  tab.type("Tube position", "260")
+  for (width, height) in [(320, 568), (360, 640), (390, 750), (430, 930), (540, 720), (768, 1024)] {
+    tab.resize(width, height)
+    for top in [0.0, 400.0, 1200.0, 10_000.0] {
+      scroll_to(tab, top)
+      expect verdicts(tab) == "Clerk says | Perfect fit | True fit | Perfect fit"
+      expect_in_view(tab, tray, width, height)
+    }
+
+    expect tab.bounding_box(css("#controls")).height < 170.0
+    expect not tab.overflows_horizontally(css("#controls, #controls .verdicts p"))
+  }
 }
