@@ -14,6 +14,8 @@ section {
 .name b { font-variant-numeric: tabular-nums }
 .ends { color: var(--soft-ink); font-size: 0.75rem; font-weight: 400 }
 
+.verdicts { display: none }
+
 #beam {
   height: 46px;
   padding: 0 8px;
@@ -35,8 +37,20 @@ section {
     grid-template-columns: repeat(auto-fit, minmax(155px, 1fr));
     gap: 2px 14px;
     align-self: stretch;
-    padding: 8px 12px 4px;
+    padding: 5px 12px 2px;
   }
+
+  .verdicts {
+    display: grid;
+    grid-column: 1 / -1;
+    grid-template-columns: 1fr 1fr;
+    column-gap: inherit;
+    margin-bottom: 3px;
+  }
+
+  .verdicts p { display: flex; gap: 6px; align-items: center; font-size: 0.8rem; white-space: nowrap }
+  .verdicts p:last-child { grid-column: 2 }
+  .verdict { padding: 0 7px; font-size: inherit; line-height: 1.3 }
 
   .slider { gap: 0; font-size: 0.8rem }
   .ends { display: none }
@@ -46,7 +60,7 @@ section {
 /* In one column the tray would cover the pictures, so a small phone squeezes in two. */
 @media (width < 390px) {
   section { grid-template-columns: 1fr 1fr; column-gap: 8px; padding-inline: 6px }
-  .slider, #beam { font-size: min(0.8rem, 3.5vw) }
+  .slider, #beam, .verdicts p { font-size: min(0.8rem, 3.5vw) }
 }
 
 /* A phone that's on its side has no room to spare for them. */

@@ -1,5 +1,6 @@
 // The machine's switches and sliders.
 import icons { Icon }
+import ../rules/fit { Verdict }
 import ../rules/optics { Along, Depth, Tube, least_along, least_depth, most_along, most_depth }
 import ../rules/setup {
   Curl, HalfSizes, Setup, Sole, least_size, least_sole, most_curl, most_size, most_sole,
@@ -12,6 +13,7 @@ pub view Controls() {
   now = fitting.current
 
   <section class="plaque" id="controls" aria-label="Controls">
+    <Verdicts/>
     <BeamSwitch/>
     <Slider
       label="Shoe size"
@@ -59,6 +61,20 @@ pub view Controls() {
       on.slide={change_to(Setup { ..fitting.current, curl: value })}
     />
   </section>
+}
+
+// In a narrow window, the pictures that carry these are seldom in view.
+view Verdicts() {
+  <div class="verdicts">
+    if machine.is_on {
+      <Judgment whose="Clerk says" verdict={fit.screen_verdict(fitting.current)}/>
+    }
+    <Judgment whose="True fit" verdict={fit.true_verdict(fitting.current)}/>
+  </div>
+}
+
+view Judgment(whose: Str, verdict: Verdict) {
+  <p><b>{whose}</b><span class="verdict verdict-{verdict.name}">{verdict.label}</span></p>
 }
 
 fn flip_beam() {

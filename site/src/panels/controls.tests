@@ -53,8 +53,8 @@ test "wherever there's a tray, both verdicts are in view with it, all the way do
 
   // Both then have the longest words.
   tab.type("Shoe size", "22")
-  tab.type("Sole thickness", "4")
-  tab.type("Tube position", "260")
+  tab.type("Sole thickness", "24")
+  tab.type("Tube position", "230")
   for (width, height) in [(320, 568), (360, 640), (390, 750), (430, 930), (540, 720), (768, 1024)] {
     tab.resize(width, height)
     for top in [0.0, 400.0, 1200.0, 10_000.0] {
