@@ -11,7 +11,9 @@ pub data Span { from: Spot, to: Spot }
 pub fn Span.length(self) -> Int { nearest(@from.distance_to(@to) * F64(mm)) }
 
 // This is −1 if it runs backward, from right to left, and otherwise 1.
-pub fn Span.heading(self) -> F64 { if @to.x < @from.x { -1.0 } else { 1.0 } }
+pub fn Span.heading(self) -> F64 {
+  if @to.x < @from.x { -1.0 } else { 1.0 }
+}
 
 pub fn across_gap(picture: Picture, setup: Setup) -> Span {
   (from, to) = picture.gap(setup)

@@ -24,9 +24,12 @@ pub fn drawn_setups(count: Int) -> List<Setup> {
   all.extend(setups)
   for _ in 0..count {
     tube = Tube { along: 70 + dice.below(191), depth: 160 + dice.below(121) }
-    all.push(
-      Setup { size: 17 + dice.below(9), sole: 4 + dice.below(21), tube, curl: dice.below(101) }
-    )
+    all.push(Setup {
+      size: 17 + dice.below(9),
+      sole: 4 + dice.below(21),
+      tube,
+      curl: dice.below(101),
+    })
   }
 
   all
