@@ -8,14 +8,19 @@ import ./pictures/cutaway { Cutaway }
 import ./pictures/outline { Outline }
 import ./pictures/screen { Screen }
 import ./rules/exposure { Exposure }
+import ./rules/meter { Meter }
 import ./rules/progress { Progress }
 import ./state/machine
+import ./state/metering
 import ./state/stars
+
+// The page makes one meter, as it starts, so there's no lower one to put in its place.
+claim never uses Meter.new except [metering.only_meter]
 
 // Only two methods can raise a count. Every pulse is the timer's and goes by the page's own beam,
 // and every count that's taken in was read from the storage.
-claim never uses Exposure.pulse except [machine.pulse]
-claim never uses machine.pulse except [machine.fire_pulses]
+claim never uses Exposure.pulse except [metering.pulse]
+claim never uses metering.pulse except [machine.fire_pulses]
 claim before Exposure.catch_up(_, count) { machine.stored_count returned count }
 
 // Only its two buttons switch the beam on.
@@ -28,7 +33,7 @@ claim never uses stars.give except [challenges.award]
 // Apart from its stars, the page saves only the count that it shows.
 claim never uses Storage.set except [machine.save, stars.save]
 claim never uses machine.save except [machine.reconcile_with]
-claim before machine.save(_, count) { count == machine.spent }
+claim before machine.save(_, count) { count == metering.spent() }
 
 fn reconcile() {
   machine.reconcile()

@@ -5,6 +5,7 @@ import ../rules/exposure {
 }
 import ../state/fitting
 import ../state/machine
+import ../state/metering
 
 // Each tile's place in the order. It's shuffled, so that the lilac comes out in freckles.
 const turns = shuffled_turns()
@@ -22,16 +23,16 @@ pub view Wall() {
   <section class="plaque" id="wall" aria-label="Radiation spent on looking">
     <div class="tiles" role="img" aria-label="A wall where one tile turns lilac for each glimmer">
       for turn in turns {
-        <Tile stain={machine.spent.stain(turn)} is_pink={turn % 5 == 3}/>
+        <Tile stain={metering.spent().stain(turn)} is_pink={turn % 5 == 3}/>
       }
     </div>
     <div class="meter">
       <p>"Radiation spent on looking"</p>
-      <p class="total"><b>{glimmers_text(machine.spent.sparks)}</b>" glimmers"</p>
+      <p class="total"><b>{glimmers_text(metering.spent().sparks)}</b>" glimmers"</p>
       <p class="rate">
         if machine.is_on {
           "Rising by {glimmers_text(@rate)} a second"
-        } else if machine.spent.sparks == 0 {
+        } else if metering.spent().sparks == 0 {
           "Each one turns a tile lilac"
         } else {
           "The beam is off. The lilac stays."

@@ -1,9 +1,9 @@
-// The beam, and the exposure that it runs up.
+// The beam, and the saving of the exposure that it runs up.
 import json
 import page { StorageArea }
 import storage
-import ../rules/exposure { Beam, Exposure, most_sparks, pulses_per_second, sparks_per_pulse }
-import ./fitting
+import ../rules/exposure { Beam, Exposure, pulses_per_second }
+import ./metering
 
 const storage_key = "exposure"
 
@@ -13,11 +13,10 @@ const most_lateness = 5s
 pub var beam = Beam.off
 pub live is_on = @beam == :on
 
-// It's saved, since even a reload mustn't lower it. The page keeps its own count too, in case the
+// The count is saved, since even a reload mustn't lower it. The page keeps its own too, in case the
 // saved one is erased. Only the spare outlasts a browser that's killed.
 live saved = storage.slot(storage_key, Exposure(), from_text: read_count)
 live spare = storage.slot(storage_key, Exposure(), from_text: read_count, area: :unsent)
-pub var spent = stored_count(:local)
 
 // Damaged text counts as zero. Otherwise the slot would hold on to its last good value, and would
 // see no need to save that again.
@@ -47,13 +46,13 @@ pub fn switch_beam(to: Beam) { @beam = to }
 
 // Raises the page's count and the two saved ones to the highest of them.
 pub fn reconcile() {
-  earlier = @spent.sparks
-  @spent.catch_up(stored_count(:unsent))
+  earlier = metering.spent().sparks
+  metering.catch_up(stored_count(:unsent))
   reconcile_with(:local, @saved.has_failed)
   reconcile_with(:unsent, @spare.has_failed)
 
   // The prover can't follow a var across a save.
-  if @spent.sparks < earlier { panic("the exposure fell") }
+  if metering.spent().sparks < earlier { panic("the exposure fell") }
 }
 
 fn reconcile_with(area: StorageArea, has_failed: Bool) {
@@ -63,20 +62,12 @@ fn reconcile_with(area: StorageArea, has_failed: Bool) {
   }
 
   stored = stored_count(area)
-  @spent.catch_up(stored)
-  if stored != @spent or has_failed { save(area, @spent) }
+  metering.catch_up(stored)
+  if stored != metering.spent() or has_failed { save(area, metering.spent()) }
 }
 
 fn save(area: StorageArea, count: Exposure) {
   if area == :unsent { @spare.set(count) } else { @saved.set(count) }
-}
-
-fn pulse() {
-  spec price = sparks_per_pulse(fitting.current.tube.depth)
-  claim if old @beam == :off { @spent == old @spent }
-  claim if old @beam == :on { @spent.sparks == min(old @spent.sparks + price, most_sparks) }
-
-  @spent.pulse(@beam, fitting.current.tube.depth)
 }
 
 // The first pulse comes at once, so that even the briefest look has a price. A slow device's
@@ -90,7 +81,7 @@ task fire_pulses {
     if now - due > most_lateness { due = now }
     reconcile()
     while due <= now {
-      pulse()
+      metering.pulse()
       due += 1s / pulses_per_second
     }
 

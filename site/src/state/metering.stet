@@ -1,0 +1,29 @@
+// The count on the wall. Only this file can change it, so keep other code out of here.
+import ../rules/exposure { Exposure, most_sparks, sparks_per_pulse }
+import ../rules/meter { Meter }
+import ./fitting
+import ./machine
+
+var only_meter = Meter()
+
+pub fn spent() -> Exposure {
+  claim result == @only_meter.reading
+
+  @only_meter.reading
+}
+
+pub fn pulse() {
+  spec price = sparks_per_pulse(fitting.current.tube.depth)
+  claim if old machine.beam == :off { @only_meter.reading == old @only_meter.reading }
+  claim if old machine.beam == :on {
+    @only_meter.reading.sparks == min(old @only_meter.reading.sparks + price, most_sparks)
+  }
+
+  @only_meter.pulse(machine.beam, fitting.current.tube.depth)
+}
+
+pub fn catch_up(count: Exposure) {
+  claim @only_meter.reading.sparks == max(old @only_meter.reading.sparks, count.sparks)
+
+  @only_meter.catch_up(count)
+}
