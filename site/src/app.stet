@@ -1,3 +1,4 @@
+import ./panels/beam_button
 import ./panels/challenges { Challenges }
 import ./panels/controls { Controls }
 import ./panels/ledger { Ledger }
@@ -23,8 +24,13 @@ claim never uses Exposure.pulse except [metering.pulse]
 claim never uses metering.pulse except [machine.fire_pulses]
 claim before Exposure.catch_up(_, count) { machine.stored_count returned count }
 
-// Only its two buttons switch the beam on.
-claim never uses machine.switch_beam except [controls.flip_beam, screen.look]
+// Only a BeamButton starts the beam's timer. Two other functions ask if it's running, or stop it.
+claim never uses machine.switch_on except [beam_button.BeamButton]
+claim never uses machine.fire_pulses except [machine.switch_on, machine.beam, machine.switch_off]
+
+// That button was drawn with the beam off. A handler comes after its button's drawing and a task
+// doesn't, so this keeps out a task in the button's own view.
+claim before machine.fire_pulses() { beam_button.flipped returned :on }
 
 // Only a held answer earns a star.
 claim never uses Progress.add except [stars.give]

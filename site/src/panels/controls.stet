@@ -8,6 +8,7 @@ import ../rules/setup {
 import ../rules/space { mm }
 import ../state/fitting { change_to, move_tube }
 import ../state/machine
+import ./beam_button { BeamButton }
 
 pub view Controls() {
   now = fitting.current
@@ -77,15 +78,11 @@ view Judgment(whose: Str, verdict: Verdict) {
   <p><b>{whose}</b><span class="verdict verdict-{verdict.name}">{verdict.label}</span></p>
 }
 
-fn flip_beam() {
-  machine.switch_beam(if machine.is_on { :off } else { :on })
-}
-
 view BeamSwitch() {
-  <button id="beam" class.lit={machine.is_on} on.click={flip_beam()}>
+  <BeamButton id="beam" class="beam" class.lit={machine.is_on}>
     <Icon name={icons.power}/>
     if machine.is_on { "Switch the beam off" } else { "Switch the beam on" }
-  </button>
+  </BeamButton>
 }
 
 fn curl_text(setup: Setup) -> Text {

@@ -12,7 +12,7 @@
   text-align: center;
 }
 
-button {
+.look {
   height: auto;
   padding: 10px 24px;
   border: 0;
@@ -24,8 +24,8 @@ button {
   font-weight: 700;
 }
 
-button:hover { background: #d2ffe2 }
-button:focus-visible { outline: 2px solid white; outline-offset: 3px }
+.look:hover { background: #d2ffe2 }
+.look:focus-visible { outline: 2px solid white; outline-offset: 3px }
 
 .sole { fill: #04301f; opacity: 0.12 }
 

@@ -1,5 +1,6 @@
 // The glowing screen, which shows only shadows, and those only while the beam is on.
 import icons { Icon }
+import ../panels/beam_button { BeamButton }
 import ../rules/fit
 import ../rules/optics { screen_back, screen_front }
 import ../rules/space { in_mm, length_text }
@@ -21,17 +22,14 @@ pub view Screen() {
     </Stage>
     if not machine.is_on {
       <div class="dark-screen">
-        <button on.click={look()}><Icon name={icons.zap}/>"Look inside the shoe"</button>
+        // This button is about to go, so the focus moves to the one that turns the beam off again.
+        <BeamButton class="look" on.click={Window.focus("beam")}>
+          <Icon name={icons.zap}/>"Look inside the shoe"
+        </BeamButton>
         <p>"The screen is dark until the beam is on. Every look has a price."</p>
       </div>
     }
   </div>
-}
-
-// This button is about to go, so the focus moves to the one that turns the beam off again.
-fn look() {
-  machine.switch_beam(:on)
-  Window.focus("beam")
 }
 
 view Shadows() {

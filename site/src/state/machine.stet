@@ -10,8 +10,12 @@ const storage_key = "exposure"
 // If a pulse is later than this, the device was asleep and nobody was looking.
 const most_lateness = 5s
 
-pub var beam = Beam.off
-pub live is_on = @beam == :on
+// The beam isn't a var, which any code here could set. It's on just while its timer runs.
+pub fn beam() -> Beam {
+  if fire_pulses.running { :on } else { :off }
+}
+
+pub live is_on = beam() == :on
 
 // The count is saved, since even a reload mustn't lower it. The page keeps its own too, in case the
 // saved one is erased. Only the spare outlasts a browser that's killed.
@@ -42,7 +46,14 @@ fn stored_count(area: StorageArea) -> Exposure {
   read_count(text) else Exposure()
 }
 
-pub fn switch_beam(to: Beam) { @beam = to }
+pub fn switch_on() {
+  // It leaves nothing behind that could start the beam again later.
+  claim fire_pulses.calls.size == 1
+
+  fire_pulses()
+}
+
+pub fn switch_off() { fire_pulses.stop() }
 
 // Raises the page's count and the two saved ones to the highest of them.
 pub fn reconcile() {
@@ -72,8 +83,10 @@ fn save(area: StorageArea, count: Exposure) {
 
 // The first pulse comes at once, so that even the briefest look has a price. A slow device's
 // timer is late, so it may owe several.
-task fire_pulses {
-  run while @is_on
+action fire_pulses() {
+  skip if running
+
+  claim before metering.pulse(state) { last beam returned state }
 
   var due = Clock.monotonic()
   loop {
@@ -81,7 +94,7 @@ task fire_pulses {
     if now - due > most_lateness { due = now }
     reconcile()
     while due <= now {
-      metering.pulse()
+      metering.pulse(beam())
       due += 1s / pulses_per_second
     }
 
@@ -100,6 +113,6 @@ task follow_saved_count {
 task switch_off_when_hidden {
   loop {
     await Window.wait_for(["visibilitychange"])
-    if not Window.is_visible() { @beam = :off }
+    if not Window.is_visible() { switch_off() }
   }
 }

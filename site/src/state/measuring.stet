@@ -49,7 +49,7 @@ pub fn move(event: PointerEvent) {
     rough = Span { from: drag.start, to: viewing.spot_under(drag.picture, event) }
     pixel = viewing.frame(drag.picture).width / event.width
     if drag.drawn is none and rough.from.distance_to(rough.to) < least_drag * pixel { return }
-    marks = landmarks(drag.picture, fitting.current, machine.beam)
+    marks = landmarks(drag.picture, fitting.current, machine.beam())
     drag.drawn = rough.snapped(marks, snap_reach * pixel)
   }
 }

@@ -1,8 +1,7 @@
 // The count on the wall. Only this file can change it, so keep other code out of here.
-import ../rules/exposure { Exposure, most_sparks, sparks_per_pulse }
+import ../rules/exposure { Beam, Exposure, most_sparks, sparks_per_pulse }
 import ../rules/meter { Meter }
 import ./fitting
-import ./machine
 
 var only_meter = Meter()
 
@@ -12,14 +11,14 @@ pub fn spent() -> Exposure {
   @only_meter.reading
 }
 
-pub fn pulse() {
+pub fn pulse(beam: Beam) {
   spec price = sparks_per_pulse(fitting.current.tube.depth)
-  claim if old machine.beam == :off { @only_meter.reading == old @only_meter.reading }
-  claim if old machine.beam == :on {
+  claim if beam == :off { @only_meter.reading == old @only_meter.reading }
+  claim if beam == :on {
     @only_meter.reading.sparks == min(old @only_meter.reading.sparks + price, most_sparks)
   }
 
-  @only_meter.pulse(machine.beam, fitting.current.tube.depth)
+  @only_meter.pulse(beam, fitting.current.tube.depth)
 }
 
 pub fn catch_up(count: Exposure) {
