@@ -96,6 +96,8 @@ test "the count doesn't fall, even for a moment, when a long look ends" {
     () => {
       tab.click("Switch the beam off")
       wait(2s)
+      tab.reload()
+      wait(2s)
     },
   )
 }
