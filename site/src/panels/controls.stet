@@ -78,6 +78,7 @@ view Judgment(whose: Str, verdict: Verdict) {
   <p><b>{whose}</b><span class="verdict verdict-{verdict.name}">{verdict.label}</span></p>
 }
 
+// Its class brings this file's styles to another file's button.
 view BeamSwitch() {
   <BeamButton id="beam" class="beam" class.lit={machine.is_on}>
     <Icon name={icons.power}/>

@@ -29,11 +29,11 @@ pub view Ruler(picture: Picture, span: Span, is_resting: Bool) {
   measured = span.from.distance_to(span.to)
   length = max(30, (span.length() / mm / 10 + 1) * 10)
   (tick, numbered) = spacing(pixel)
-  overlap = if is_resting and span.heading() < 0.0 { " overlap" } else { "" }
   stance = stance_in(picture, is_resting)
 
-  // A ruler that runs backward is turned over, which keeps it on its side and its numbers upright.
+  // A ruler that runs backward is turned over, which keeps its side, and its numbers upright.
   heading = span.heading()
+  overlap = if is_resting and heading < 0.0 { " overlap" } else { "" }
 
   <g class="ruler">
     <g transform="translate({span.from.text()}) rotate({angle.to_degrees().to_fixed(1)})">
