@@ -5,14 +5,25 @@ import ../rules/space { length_text, mm }
 import ../state/fitting
 import ../state/machine
 
-table Cause   | title: Str              | note: Str {
-  room        | "Room in the shoe"      | "Its length, less the 180 mm of her foot."
-  curl        | "Curled toes"           | "Scrunching them draws the tips back."
-  real        | "The real gap"          | ""
-  flesh       | "Invisible flesh"       | "The screen shows the bone, and not its cushion."
-  enlargement | "Enlargement"           | "Every shadow is bigger than the thing that casts it."
-  low_nails   | "Low nails"             | "Being nearer the tube, they spread farther than bone."
-  apparent    | "The gap on the screen" | ""
+table Cause   | title: Str {
+  room        | "Room in the shoe"
+  curl        | "Curled toes"
+  real        | "The real gap"
+  flesh       | "Invisible flesh"
+  enlargement | "Enlargement"
+  low_nails   | "Low nails"
+  apparent    | "The gap on the screen"
+}
+
+fn note_on(cause: Cause) -> Text {
+  match cause {
+    :room => "Its length, less the {fitting.current.foot} mm of her foot."
+    :curl => "Scrunching them draws the tips back."
+    :flesh => "The screen shows the bone, and not its cushion."
+    :enlargement => "Every shadow is bigger than the thing that casts it."
+    :low_nails => "Being nearer the tube, they spread farther than bone."
+    :real | :apparent => ""
+  }
 }
 
 fn Cause.needs_beam(self) -> Bool { self is not :room | :curl | :real }
@@ -78,7 +89,7 @@ view Row(bar: Bar) {
   is_known = machine.is_on or not bar.cause.needs_beam()
 
   <li class="cause-{bar.cause.name}">
-    <div><span class="title">{bar.cause.title}</span><small>{bar.cause.note}</small></div>
+    <div><span class="title">{bar.cause.title}</span><small>{note_on(bar.cause)}</small></div>
     <svg
       viewBox="{@axis_start} 0 {@axis_end - @axis_start} 10"
       preserveAspectRatio="none"

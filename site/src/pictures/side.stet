@@ -1,6 +1,8 @@
 // The foot in its shoe, cut open and seen from the side.
+import ../rules/anatomy
+import ../rules/setup { FootLength }
 import ../rules/shoe
-import ../rules/space { Point, in_mm }
+import ../rules/space { Point, in_mm, mm }
 import ../state/fitting
 import ./parts { ToeFlesh }
 import ./picture { Picture, from_side }
@@ -28,13 +30,21 @@ pub view ShodFoot(cap: List<Point>) {
   }
 }
 
-const foot_and_shin = "M14,0 C4,0 1,-8 1,-17 C1,-34 13,-44 13,-66 L9,-111 H70 L65,-76"
-  + " C66,-54 100,-40 133,-22 C138,-14 128,0 118,0 H108 C88,0 72,-7 44,0 Z"
+const heel_and_shin = "M14,0 C4,0 1,-8 1,-17 C1,-34 13,-44 13,-66 L9,-111 H70 L65,-76"
+
+// The shin has to meet her sock, so only what's in front of it stretches.
+fn foot_and_shin(foot: FootLength) -> Text {
+  x = [100, 133, 138, 128, 118, 108, 88, 72, 44]
+    .map(usual => in_mm(anatomy.stretched(usual * mm, foot)))
+  "{heel_and_shin} C66,-54 {x[0]},-40 {x[1]},-22 C{x[2]},-14 {x[3]},0 {x[4]},0 H{x[5]}"
+    + " C{x[6]},0 {x[7]},-7 {x[8]},0 Z"
+}
 
 view Flesh() {
   lifted = "translate(0 {-fitting.current.sole})"
+  edge = foot_and_shin(fitting.current.foot)
 
-  <path class="flesh-edge" transform={lifted} d={foot_and_shin}/>
+  <path class="flesh-edge" transform={lifted} d={edge}/>
   for posed in fitting.posed.toes { <ToeFlesh posed={posed} picture={:cutaway}/> }
-  <path class="flesh" transform={lifted} d={foot_and_shin}/>
+  <path class="flesh" transform={lifted} d={edge}/>
 }

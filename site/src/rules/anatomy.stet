@@ -1,7 +1,14 @@
-// A child's right foot, standing flat. Heights here are measured from the insole, and lengths are
-// tenths of a millimeter, as everywhere.
-import ./setup { foot_length, toe_pad, toe_radius }
-import ./space { Point }
+// The usual child's right foot, standing flat. Heights here are measured from the insole, and
+// lengths are tenths of a millimeter, as everywhere.
+import ./setup { FootLength, toe_pad, toe_radius, usual_foot }
+import ./space { Point, mm }
+
+// The middle of the big toe's round end.
+const big_toe_end = usual_foot * mm - toe_radius
+
+// Where an x of this foot is in a longer or a shorter one. The big toe's round end keeps its size,
+// so it's the rest that stretches.
+pub fn stretched(x: Int, foot: FootLength) -> Int { x * (foot * mm - toe_radius) / big_toe_end }
 
 // `girth` is the radius of a toe's last bone, and `flesh` that of the toe around it. `pull` is how
 // far it draws back when the toes curl, as a percentage of how far the big toe does.
@@ -15,7 +22,7 @@ pub table Toe | label: Str   | girth: Int           | flesh: Int | pull: Int {
 
 // Where a toe's long bone starts, where the toe joins it, and the middle of the toe's round end.
 pub table Toe.landmarks(self) -> (Point, Point, Point) {
-  :big    => (at(890, 10, 300), at(1340, -10, 130), at(foot_length - toe_radius, 0, toe_radius))
+  :big    => (at(890, 10, 300), at(1340, -10, 130), at(big_toe_end, 0, toe_radius))
   :second => (at(860, 130, 320), at(1380, 140, 120), at(1705, 155, 62))
   :third  => (at(840, 220, 280), at(1340, 250, 110), at(1645, 275, 59))
   :fourth => (at(790, 305, 220), at(1270, 350, 100), at(1555, 385, 56))

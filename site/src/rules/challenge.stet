@@ -33,7 +33,7 @@ pub fn Challenge.is_met(self, setup: Setup, beam: Beam, is_thumb_down: Bool) -> 
   claim if result { (beam == :off) == (self == :rule_of_thumb) }
 
   // Each is met just when its goal is. The figures are README.md's, in tenths of a millimeter.
-  spec room = setup.shoe_length() - 1800
+  spec room = setup.shoe_length() - 10 * setup.foot
   spec shown = fit.apparent_gap(setup)
   claim result == match self {
     :perfect_lie => beam == :on and room < 60 and 120 <= shown <= 180
@@ -67,8 +67,8 @@ pub proof fn the_lessons_are_true(challenge: Challenge, setup: Setup, beam: Beam
     setup.tube.focus().x > setup.shoe_length() and causes.low_nails < 0
   }
 
-  // Her size is 11 or 11½.
-  claim if challenge == :rule_of_thumb { setup.size is 22 | 23 }
+  // The challenges are tried on the usual child, whose size is 11 or 11½.
+  claim if challenge == :rule_of_thumb and setup.foot == 180 { setup.size is 22 | 23 }
 }
 
 test "no challenge is met before anything is moved" (

@@ -1,6 +1,6 @@
 // How the shoe fits, how it seems to, and where the difference comes from.
 import ./optics { Tube, screen_back, screen_front }
-import ./setup { Curl, Setup, Sole, foot_length, toe_pad }
+import ./setup { Curl, Setup, Sole, toe_pad }
 import ./space { mm }
 
 // A perfect fit leaves about the width of a thumb.
@@ -27,7 +27,7 @@ pub fn verdict_on(gap: Int) -> Verdict {
 }
 
 // What the shoe has to spare with the toes flat. It's negative if the shoe is too short.
-pub fn room(setup: Setup) -> Int { setup.shoe_length() - foot_length }
+pub fn room(setup: Setup) -> Int { setup.shoe_length() - setup.foot_length() }
 
 // The empty space in front of the big toe, however it's curled.
 pub fn real_gap(setup: Setup) -> Int {
@@ -45,7 +45,7 @@ spec fn thrown(tube: Tube, x: Int, height: Int) -> Int {
 // From the shadow of the big toe's bone to that of the nail in front of it.
 pub fn apparent_gap(setup: Setup) -> Int {
   spec nail = 1060 + 40 * setup.size
-  spec bone = min(nail, 1800 - setup.curl) - 40
+  spec bone = min(nail, 10 * setup.foot - setup.curl) - 40
   claim result == thrown(setup.tube, nail, 10) - thrown(setup.tube, bone, 10 * setup.sole + 85)
 
   setup.tube.shadow(setup.front_nail()).x - setup.tube.shadow(setup.bone_tip()).x
@@ -58,7 +58,7 @@ pub fn true_verdict(setup: Setup) -> Verdict {
   claim result == verdict_on(room(setup))
 
   // No child is sent home in a shoe that leaves her under 12 mm.
-  claim if result == :perfect { setup.shoe_length() >= foot_length + 120 }
+  claim if result == :perfect { setup.shoe_length() >= 10 * setup.foot + 120 }
 
   verdict_on(real_gap(setup) - setup.actual_curl())
 }

@@ -22,11 +22,17 @@ test "the gap on the screen is what similar triangles give" (setup: Setup) {
   along = F64(setup.tube.along)
   depth = F64(setup.tube.depth)
   nail = 106.0 + 4.0 * F64(setup.size)
-  bone = min(nail, 180.0 - F64(setup.curl) / 10.0) - 4.0
+  bone = min(nail, F64(setup.foot) - F64(setup.curl) / 10.0) - 4.0
   nail_slope = (nail - along) / (depth + 1.0)
   bone_slope = (bone - along) / (depth + F64(setup.sole) + 8.5)
   exact = (nail_slope - bone_slope) * (depth + 90.0)
 
   // Each of the two shadows is rounded by up to half of a tenth.
   expect (F64(apparent_gap(setup)) / 10.0 - exact).abs() <= 0.1
+}
+
+test "the longest foot is fully curled in the smallest shoe" {
+  tight = Setup { foot: 184, size: 17, sole: 8, curl: 40 }
+  expect room(tight) == -100 and tight.actual_curl() == 100 and real_gap(tight) == 0
+  expect apparent_gap(tight) == 72
 }

@@ -34,8 +34,13 @@ pub data Foot { toes: List<PosedToe>, bones: List<Bone> }
 // `wiggle` is the angle that the wiggling has got to, or none while the toes are still.
 pub fn pose(setup: Setup, wiggle: F64?) -> Foot {
   toes = Toe.all.map(toe => pose_toe(toe, setup, lift_of(toe, wiggle)))
-  tarsals = Tarsal.all.map(tarsal => tarsal_bone(tarsal, setup.insole()))
-  Foot { toes, bones: tarsals + toes.flat_map(toe => toe_bones(toe, setup.insole())) }
+  tarsals = Tarsal.all.map(tarsal => tarsal_bone(tarsal, setup))
+  Foot { toes, bones: tarsals + toes.flat_map(toe => toe_bones(toe, setup)) }
+}
+
+// Takes a point of the anatomy to this child's foot, as she stands on her insole.
+fn placed(point: Point, setup: Setup) -> Point {
+  Point { ..point, x: anatomy.stretched(point.x, setup.foot) }.raised(setup.insole())
 }
 
 // How far a toe is lifted, from 0 to 1. A ripple runs along the four small toes. The big one is
@@ -46,7 +51,7 @@ fn lift_of(toe: Toe, wiggle: F64?) -> F64 {
 }
 
 fn pose_toe(toe: Toe, setup: Setup, lift: F64) -> PosedToe {
-  (_, root, flat_end) = toe.landmarks()
+  (root, flat_end) = (placed(toe.landmarks().1, setup), placed(toe.landmarks().2, setup))
   end = Point {
     x: flat_end.x - setup.actual_curl() * toe.pull / 100 - nearest(30.0 * lift),
     y: flat_end.y + nearest(12.0 * lift),
@@ -55,13 +60,7 @@ fn pose_toe(toe: Toe, setup: Setup, lift: F64) -> PosedToe {
 
   // Even a flat toe has a slight bend, so it's a little longer than the distance that it spans.
   knuckle = knuckle_between(root, end, root.distance_to(flat_end) * 1.004)
-  insole = setup.insole()
-  PosedToe {
-    toe,
-    root: root.raised(insole),
-    knuckle: knuckle.raised(insole),
-    end: end.raised(insole),
-  }
+  PosedToe { toe, root, knuckle, end }
 }
 
 // A toe keeps its length, so its knuckle rises as its end comes back.
@@ -76,19 +75,19 @@ fn knuckle_between(root: Point, end: Point, length: F64) -> Point {
   }
 }
 
-fn tarsal_bone(tarsal: Tarsal, insole: Int) -> Bone {
+fn tarsal_bone(tarsal: Tarsal, setup: Setup) -> Bone {
   Bone {
     id: :tarsal(tarsal),
-    back: Ball { ..tarsal.back, center: tarsal.back.center.raised(insole) },
-    front: Ball { ..tarsal.front, center: tarsal.front.center.raised(insole) },
+    back: Ball { ..tarsal.back, center: placed(tarsal.back.center, setup) },
+    front: Ball { ..tarsal.front, center: placed(tarsal.front.center, setup) },
   }
 }
 
-fn toe_bones(posed: PosedToe, insole: Int) -> List<Bone> {
+fn toe_bones(posed: PosedToe, setup: Setup) -> List<Bone> {
   PosedToe { toe, root, knuckle, end } = posed
   girth = toe.girth
   var bones: List<Bone> = [
-    bone_between(:toe(toe, :long), toe.landmarks().0.raised(insole), root, girth + 16),
+    bone_between(:toe(toe, :long), placed(toe.landmarks().0, setup), root, girth + 16),
     bone_between(:toe(toe, :first), root, knuckle, girth + 8),
   ]
 
@@ -117,5 +116,5 @@ fn ball_at(joint: Point, other_end: Point, radius: Int) -> Ball {
 }
 
 pub fn footprint(setup: Setup) -> List<Point> {
-  anatomy.sole_edge.map(point => point.raised(setup.insole()))
+  anatomy.sole_edge.map(point => placed(point, setup))
 }

@@ -27,7 +27,7 @@ test "every bone is above the nails, and its ray lands on the screen" (setup: Se
 }
 
 test "a toe keeps its length as it curls and wiggles" (setup: Setup, moment: u8) {
-  flat = pose(Setup {}, none)
+  flat = pose(Setup { foot: setup.foot, size: 25 }, none)
   for i, toe in wiggling(setup, moment).toes {
     expect (length_of(toe) - length_of(flat.toes[i])).abs() < 3.0
   }
@@ -38,6 +38,10 @@ fn length_of(toe: PosedToe) -> F64 {
 }
 
 test "no small toe pokes through the side of the shoe" (setup: Setup, moment: u8) {
+  expect_toes_within_sides(setup, moment)
+}
+
+fn expect_toes_within_sides(setup: Setup, moment: u8) {
   nails = shoe.nails(setup)
   for posed in wiggling(setup, moment).toes[1..] {
     for i in 0..6 {
@@ -49,8 +53,42 @@ test "no small toe pokes through the side of the shoe" (setup: Setup, moment: u8
 }
 
 test "no knuckle pokes through the top of the shoe" (setup: Setup, moment: u8) {
+  expect_knuckles_under_top(setup, moment)
+}
+
+fn expect_knuckles_under_top(setup: Setup, moment: u8) {
   for posed in wiggling(setup, moment).toes {
     leather = setup.insole() + shoe.cap_height(setup.shoe_length() - posed.knuckle.x)
     expect posed.knuckle.z + posed.toe.flesh <= leather
   }
+}
+
+test "every foot stays inside every shoe, all through a wiggle" {
+  foot = each(168..=184)
+  for size in 17..=25 {
+    for curl in [0, 60, 100] {
+      for moment in u8(0)..63 by 3 {
+        expect_toes_within_sides(Setup { foot, size, curl }, moment)
+        expect_knuckles_under_top(Setup { foot, size, curl }, moment)
+      }
+    }
+  }
+}
+
+test "another foot is the usual one made longer or shorter, with the same widths and heights" {
+  foot = each(168..=184)
+  (usual, other) = (pose(Setup { size: 25 }, none), pose(Setup { foot, size: 25 }, none))
+  for i, bone in other.bones {
+    for (ball, model) in [(bone.back, usual.bones[i].back), (bone.front, usual.bones[i].front)] {
+      expect ball.radius == model.radius
+
+      // A bone's ends are set back from its joints, by as much in any foot.
+      expect (ball.center.x - model.center.x * foot / 180).abs() <= 8
+      expect (ball.center.y - model.center.y).abs() <= 2
+      expect (ball.center.z - model.center.z).abs() <= 2
+    }
+  }
+
+  curled = Setup { foot, size: 25, curl: 100 }
+  expect curled.toe_tip().x == 10 * foot - 100 and curled.bone_tip().x == 10 * foot - 140
 }
