@@ -1,6 +1,7 @@
 import ./panels/beam_button
-import ./panels/challenges { Challenges }
+import ./panels/challenges
 import ./panels/controls { Controls }
+import ./panels/counter { Counter }
 import ./panels/ledger { Ledger }
 import ./panels/thumb { Thumb }
 import ./panels/tools { Tools }
@@ -71,7 +72,7 @@ view Page() {
       </hgroup>
       <Wall/>
     </header>
-    <Challenges/>
+    <Counter/>
     <Controls/>
     <div class="exhibits">
       <div class="pictures">

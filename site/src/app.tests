@@ -61,7 +61,7 @@ test "at every width that has a tray of controls, it's low and its words fit" {
   }
 }
 
-const first_screen = ["#cutaway", "#screen", "#outline", "#controls", "#tools"]
+const first_screen = ["#cutaway", "#screen", "#outline", "#controls", "#tools", "#door"]
 
 test "at 1366×768 the first screen has the pictures, the sliders and the tools" {
   set_time_limit(120s)

@@ -1,4 +1,4 @@
-import test_tabs { BrowserTab, css, open_tab }
+import test_tabs { BrowserTab, css, open_tab, wait }
 
 // The toes wiggle at every frame, so a low frame rate keeps the tests quick.
 pub fn open_shop() -> BrowserTab {
@@ -37,4 +37,16 @@ pub fn expect_in_view(tab: BrowserTab, selector: Str, width: Int, height: Int) {
     expect 0.0 <= box.x and box.x + box.width <= F64(width)
     expect 0.0 <= box.y and box.y + box.height <= F64(height)
   }
+}
+
+pub fn open_day() -> BrowserTab {
+  tab = open_shop()
+  tab.click("Open the shop")
+  tab
+}
+
+// Leaves the beam on, after ten pulses.
+pub fn look(tab: BrowserTab) {
+  tab.click("Switch the beam on")
+  wait(950ms)
 }

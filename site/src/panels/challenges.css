@@ -1,7 +1,6 @@
 section {
   display: flex;
   flex-wrap: wrap;
-  grid-column: 1 / -1;
   gap: 4px 24px;
   align-items: center;
   padding: 5px 12px;

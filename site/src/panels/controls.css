@@ -14,6 +14,10 @@ section {
 .name b { font-variant-numeric: tabular-nums }
 .ends { color: var(--soft-ink); font-size: 0.75rem; font-weight: 400 }
 
+.locked { display: grid; gap: 6px; align-content: center; color: var(--soft-ink) }
+.locked span { display: flex; gap: 0.3em; align-items: center }
+.locked :global(svg) { width: 0.9em; height: 0.9em }
+
 .verdicts { display: none }
 
 #beam {
@@ -52,7 +56,7 @@ section {
   .verdicts p:last-child { grid-column: 2 }
   .verdict { padding: 0 7px; font-size: inherit; line-height: 1.3 }
 
-  .slider { gap: 0; font-size: 0.8rem }
+  .slider, .locked { gap: 0; font-size: 0.8rem }
   .ends { display: none }
   #beam { height: 36px; font-size: 0.8rem }
 }
@@ -60,7 +64,7 @@ section {
 /* In one column the tray would cover the pictures, so a small phone squeezes in two. */
 @media (width < 390px) {
   section { grid-template-columns: 1fr 1fr; column-gap: 8px; padding-inline: 6px }
-  .slider, #beam, .verdicts p { font-size: min(0.8rem, 3.5vw) }
+  .slider, .locked, #beam, .verdicts p { font-size: min(0.8rem, 3.5vw) }
 }
 
 /* A phone that's on its side has no room to spare for them. */

@@ -6,7 +6,8 @@ import ../rules/setup {
   Curl, HalfSizes, Setup, Sole, least_size, least_sole, most_curl, most_size, most_sole,
 }
 import ../rules/space { mm }
-import ../state/fitting { change_to, move_tube }
+import ../state/clerking
+import ../state/fitting { move_tube }
 import ../state/machine
 import ./beam_button { BeamButton }
 
@@ -23,17 +24,21 @@ pub view Controls() {
       most={most_size}
       at={now.size}
       ends={("small", "large")}
-      on.slide={change_to(Setup { ..fitting.current, size: value })}
+      on.slide={fitting.try_on(value)}
     />
-    <Slider
-      label="Sole thickness"
-      reading="{now.sole} mm"
-      least={least_sole}
-      most={most_sole}
-      at={now.sole}
-      ends={("thin", "thick")}
-      on.slide={change_to(Setup { ..fitting.current, sole: value })}
-    />
+    if clerking.is_open {
+      <Locked/>
+    } else {
+      <Slider
+        label="Sole thickness"
+        reading="{now.sole} mm"
+        least={least_sole}
+        most={most_sole}
+        at={now.sole}
+        ends={("thin", "thick")}
+        on.slide={fitting.set_sole(value)}
+      />
+    }
     <Slider
       label="Tube position"
       reading="{now.tube.along} mm"
@@ -52,15 +57,17 @@ pub view Controls() {
       ends={("near", "far")}
       on.slide={move_tube(Tube { ..fitting.current.tube, depth: value })}
     />
-    <Slider
-      label="Toe curl"
-      reading={curl_text(now)}
-      least={0}
-      most={most_curl}
-      at={now.curl}
-      ends={("flat", "scrunched")}
-      on.slide={change_to(Setup { ..fitting.current, curl: value })}
-    />
+    if not clerking.is_open {
+      <Slider
+        label="Toe curl"
+        reading={curl_text(now)}
+        least={0}
+        most={most_curl}
+        at={now.curl}
+        ends={("flat", "scrunched")}
+        on.slide={fitting.set_curl(value)}
+      />
+    }
   </section>
 }
 
@@ -84,6 +91,18 @@ view BeamSwitch() {
     <Icon name={icons.power}/>
     if machine.is_on { "Switch the beam off" } else { "Switch the beam on" }
   </BeamButton>
+}
+
+// A customer's sole and curl have no sliders, since even a disabled one would show where it's set.
+view Locked() {
+  <div class="locked" role="group" aria-label="Locked">
+    <Fixed label="Sole thickness" reading="{fitting.current.sole} mm"/>
+    <Fixed label="Toe curl" reading={curl_text(fitting.current)}/>
+  </div>
+}
+
+view Fixed(label: Str, reading: Str) {
+  <p class="name"><span><Icon name={icons.lock}/>"{label} "</span><b>{reading}</b></p>
 }
 
 fn curl_text(setup: Setup) -> Text {

@@ -1,5 +1,6 @@
 // The shop around the cabinet, in the cutaway's millimeters. Nothing here is measured.
 import ../rules/fit
+import ../state/clerking
 import ../state/fitting
 import ../state/machine
 import ./parts { Tiles }
@@ -31,6 +32,8 @@ view Viewer() {
 
 // She stands on the insole, so a thicker sole lifts all of her.
 view Child() {
+  dress = clerking.today?.girl().dress else "#ffd66b"
+
   <g transform="translate(0 {-fitting.current.sole})">
     <path d="M26,-84 C20,-190 30,-240 26,-380 H106 C108,-260 100,-200 90,-84 Z" fill="#dfab86"/>
     <path d="M9,-120 C-6,-190 6,-240 2,-380 H82 C84,-260 76,-200 70,-120 Z" fill="#f3c7a4"/>
@@ -38,27 +41,28 @@ view Child() {
     <path d="M3,-146 L1,-158 H76 L75,-146 Z" fill="#cf4468"/>
     <path
       d="M0,-700 C-24,-650 -18,-590 -12,-560 L-96,-330 Q30,-290 138,-330 L94,-560 C104,-610 100,-660 80,-700 Z"
-      fill="#ffd66b"
+      fill={dress}
     />
     <path d="M-14,-574 H96 L97,-546 H-17 L-66,-520 L-70,-600 Z" fill="#cf4468"/>
     <path
       d="M20,-650 C30,-560 90,-556 186,-604 C226,-604 220,-650 176,-640 C110,-612 80,-608 66,-660 Z"
       fill="#f3c7a4"
     />
-    <circle cx="42" cy="-656" r="36" fill="#ffd66b"/>
+    <circle cx="42" cy="-656" r="36" fill={dress}/>
     <path d="M-4,-704 Q10,-668 44,-694 Q76,-668 86,-704 Z" fill="white"/>
     <Face/>
   </g>
 }
 
 view Face() {
+  hair = clerking.today?.girl().hair else "#8a4526"
   is_sore = fit.true_verdict(fitting.current) is :pinching | :snug
 
-  <path d="M-44,-850 C-150,-870 -160,-760 -128,-690 C-90,-720 -96,-790 -44,-810 Z" fill="#8a4526"/>
+  <path d="M-44,-850 C-150,-870 -160,-760 -128,-690 C-90,-720 -96,-790 -44,-810 Z" fill={hair}/>
   <circle cx="48" cy="-804" r="104" fill="#f3c7a4"/>
   <path
     d="M148,-842 C120,-950 -40,-940 -60,-826 C-66,-780 -48,-744 -24,-728 C-2,-760 8,-800 30,-850 C70,-834 110,-836 148,-842 Z"
-    fill="#8a4526"
+    fill={hair}
   />
   <path d="M-56,-838 l-34,-44 l48,-12 Z l-42,30 l44,22 Z" fill="#cf4468"/>
   <circle class="backdrop" cx="44" cy="-764" r="18" fill="#f59fa8"/>

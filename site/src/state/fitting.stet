@@ -1,22 +1,36 @@
 // The one setup, and the one foot, that the whole page draws.
 import ../rules/foot { pose }
 import ../rules/optics { Tube }
-import ../rules/setup { Setup }
+import ../rules/setup { Curl, HalfSizes, Setup, Sole }
+import ./clerking
 
-pub var current = Setup {}
+// The usual child waits, just as she was left, while the shop is open.
+var usual = Setup {}
 pub var is_wiggling = not Window.matches_media("(prefers-reduced-motion: reduce)")
 pub var is_thumb_down = false
 var wiggle = 0.0
 
+pub live current = clerking.today?.setup() else @usual
 pub live posed = pose(@current, if @is_wiggling { @wiggle } else { none })
 
-pub fn change_to(changed: Setup) { @current = changed }
+pub fn try_on(size: HalfSizes) {
+  if clerking.is_open { clerking.try_on(size) } else { @usual.size = size }
+}
 
-pub fn move_tube(tube: Tube) { @current.tube = tube }
+pub fn move_tube(tube: Tube) {
+  if clerking.is_open { clerking.move_tube(tube) } else { @usual.tube = tube }
+}
+
+// A customer's sole and curl are her own, so these two are for the usual child.
+pub fn set_sole(sole: Sole) { @usual.sole = sole }
+
+pub fn set_curl(curl: Curl) { @usual.curl = curl }
 
 pub fn set_wiggling(is_on: Bool) { @is_wiggling = is_on }
 
 pub fn toggle_thumb() { @is_thumb_down = not @is_thumb_down }
+
+pub fn lift_thumb() { @is_thumb_down = false }
 
 task wiggle_toes {
   run while @is_wiggling

@@ -1,0 +1,24 @@
+// The strip over the pictures. It has the challenges or the customer, and the shop's door.
+import icons { Icon }
+import ../rules/customer { customers_per_day }
+import ../rules/day { Day }
+import ../state/clerking
+import ./challenges { Challenges }
+
+pub view Counter() {
+  <div class="counter" id="counter">
+    if clerking.today is some(day) { <Serving day={day}/> } else { <Challenges/> }
+    <button id="door" on.click={if clerking.is_open { clerking.close() } else { clerking.open() }}>
+      <Icon name={icons.store}/>
+      if clerking.is_open { "Close the shop" } else { "Open the shop" }
+    </button>
+  </div>
+}
+
+view Serving(day: Day) {
+  <section class="plaque" id="customer" aria-label="Customer">
+    <h2 id="customer-name" tabindex="-1">
+      <small>"Customer {day.turn() + 1} of {customers_per_day} "</small>{day.girl().first_name}
+    </h2>
+  </section>
+}

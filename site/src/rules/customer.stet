@@ -1,0 +1,28 @@
+// The girls who come into the shop.
+import ./setup { Curl, FootLength, Sole }
+
+// They come in this order every day, whatever their feet, so their looks give nothing away.
+pub table Girl | first_name: Str | dress: Literal | hair: Literal {
+  mabel        | "Mabel"         | "#8fc4f2"      | "#e0b04c"
+  ruth         | "Ruth"          | "#f08a6c"      | "#2d2623"
+  ida          | "Ida"           | "#7fd0a4"      | "#c2571f"
+  pearl        | "Pearl"         | "#fffaf0"      | "#5b3720"
+  june         | "June"          | "#5f7fd0"      | "#b98149"
+}
+
+// What the clerk can't change about her.
+pub data Customer { foot: FootLength, sole: Sole, curl: Curl }
+
+pub const customers_per_day = 5
+
+pub type Customers = [Customer; customers_per_day]
+
+pub const first_customers: Customers = [
+  Customer { foot: 172, sole: 6, curl: 0 },
+  Customer { foot: 184, sole: 8, curl: 40 },
+  Customer { foot: 168, sole: 20, curl: 0 },
+  Customer { foot: 177, sole: 14, curl: 60 },
+  Customer { foot: 181, sole: 10, curl: 20 },
+]
+
+expect Girl.all.size == customers_per_day
