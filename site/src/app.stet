@@ -3,6 +3,7 @@ import ./panels/challenges
 import ./panels/controls { Controls }
 import ./panels/counter { Counter }
 import ./panels/ledger { Ledger }
+import ./panels/receipt { Receipt }
 import ./panels/thumb { Thumb }
 import ./panels/tools { Tools }
 import ./panels/wall { Wall }
@@ -12,6 +13,7 @@ import ./pictures/screen { Screen }
 import ./rules/exposure { Exposure }
 import ./rules/meter { Meter }
 import ./rules/progress { Progress }
+import ./state/clerking
 import ./state/machine
 import ./state/metering
 import ./state/stars
@@ -75,6 +77,7 @@ view Page() {
     <Counter/>
     <Controls/>
     <div class="exhibits">
+      if clerking.today is some(day) and day.is_sold() { <Receipt day={day}/> }
       <div class="pictures">
         <Cutaway/>
         <Screen/>

@@ -50,3 +50,9 @@ pub fn look(tab: BrowserTab) {
   tab.click("Switch the beam on")
   wait(950ms)
 }
+
+// Sells whatever she has on, and calls in the next.
+pub fn sell_and_move_on(tab: BrowserTab) {
+  tab.click("Sell this pair")
+  tab.click("Next customer")
+}

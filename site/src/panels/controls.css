@@ -20,7 +20,7 @@ section {
 
 .verdicts { display: none }
 
-#beam {
+#beam, #sell {
   height: 46px;
   padding: 0 8px;
   border: 2px solid var(--ink);
@@ -31,6 +31,7 @@ section {
   font-weight: 700;
 }
 
+#sell { background-color: var(--deep-pink) }
 #beam.lit { background-color: var(--deep-lilac); box-shadow: 0 0 16px #a678ea }
 
 /* In a narrow window, the controls are a tray that stays at the bottom. */
@@ -58,13 +59,13 @@ section {
 
   .slider, .locked { gap: 0; font-size: 0.8rem }
   .ends { display: none }
-  #beam { height: 36px; font-size: 0.8rem }
+  #beam, #sell { height: 36px; font-size: 0.8rem }
 }
 
 /* In one column the tray would cover the pictures, so a small phone squeezes in two. */
 @media (width < 390px) {
   section { grid-template-columns: 1fr 1fr; column-gap: 8px; padding-inline: 6px }
-  .slider, .locked, #beam, .verdicts p { font-size: min(0.8rem, 3.5vw) }
+  .slider, .locked, #beam, #sell, .verdicts p { font-size: min(0.8rem, 3.5vw) }
 }
 
 /* A phone that's on its side has no room to spare for them. */

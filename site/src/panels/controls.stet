@@ -4,6 +4,7 @@ import ../rules/fit { Verdict }
 import ../rules/optics { Along, Depth, Tube, least_along, least_depth, most_along, most_depth }
 import ../rules/setup {
   Curl, HalfSizes, Setup, Sole, least_size, least_sole, most_curl, most_size, most_sole,
+  size_text,
 }
 import ../rules/space { mm }
 import ../state/clerking
@@ -19,7 +20,7 @@ pub view Controls() {
     <BeamSwitch/>
     <Slider
       label="Shoe size"
-      reading="{now.size_text()} · {now.shoe_length() / mm} mm"
+      reading="{size_text(now.size)} · {now.shoe_length() / mm} mm"
       least={least_size}
       most={most_size}
       at={now.size}
@@ -68,6 +69,7 @@ pub view Controls() {
         on.slide={fitting.set_curl(value)}
       />
     }
+    if clerking.today is some(day) { <Sell is_sold={day.is_sold()}/> }
   </section>
 }
 
@@ -91,6 +93,14 @@ view BeamSwitch() {
     <Icon name={icons.power}/>
     if machine.is_on { "Switch the beam off" } else { "Switch the beam on" }
   </BeamButton>
+}
+
+// "Next customer" is on the receipt and not here, where a double click would make a second sale.
+view Sell(is_sold: Bool) {
+  <button id="sell" disabled={is_sold} on.click={clerking.sell()}>
+    <Icon name={icons.receipt_text}/>
+    if is_sold { "Sold" } else { "Sell this pair" }
+  </button>
 }
 
 // A customer's sole and curl have no sliders, since even a disabled one would show where it's set.

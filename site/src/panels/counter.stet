@@ -15,10 +15,16 @@ pub view Counter() {
   </div>
 }
 
+// Whatever called her in is gone or far down the page, so the focus and the view come to her.
+pub fn greet() {
+  Window.focus("customer-name")
+  Window.scroll_into_view("counter")
+}
+
 view Serving(day: Day) {
   <section class="plaque" id="customer" aria-label="Customer">
     <h2 id="customer-name" tabindex="-1">
-      <small>"Customer {day.turn() + 1} of {customers_per_day} "</small>{day.girl().first_name}
+      <small>"Customer {day.turn + 1} of {customers_per_day} "</small>{day.girl().first_name}
     </h2>
   </section>
 }

@@ -1,6 +1,6 @@
 // How the shoe fits, how it seems to, and where the difference comes from.
 import ./optics { Tube, screen_back, screen_front }
-import ./setup { Curl, Setup, Sole, toe_pad }
+import ./setup { Curl, HalfSizes, Setup, Sole, least_size, most_size, toe_pad }
 import ./space { mm }
 
 // A perfect fit leaves about the width of a thumb.
@@ -61,6 +61,22 @@ pub fn true_verdict(setup: Setup) -> Verdict {
   claim if result == :perfect { setup.shoe_length() >= 10 * setup.foot + 120 }
 
   verdict_on(real_gap(setup) - setup.actual_curl())
+}
+
+pub fn perfect_sizes(setup: Setup) -> List<HalfSizes> {
+  claim every size: HalfSizes {
+    result.has(size) == (12 <= 106 + 4 * size - setup.foot <= 18)
+  }
+
+  // The shop has a pair for every child.
+  claim not result.is_empty()
+
+  var sizes = List<HalfSizes>()
+  for size in least_size..=most_size {
+    if true_verdict(Setup { ..setup, size }) == :perfect { sizes.push(size) }
+  }
+
+  sizes
 }
 
 // The four things that turn the shoe's room into the gap on the screen.

@@ -36,3 +36,6 @@ test "the longest foot is fully curled in the smallest shoe" {
   expect room(tight) == -100 and tight.actual_curl() == 100 and real_gap(tight) == 0
   expect apparent_gap(tight) == 72
 }
+
+expect [168, 171, 172, 184].map(foot => perfect_sizes(Setup { foot }))
+  == [[19, 20], [20], [20, 21], [23, 24]]

@@ -46,8 +46,8 @@ pub fn Setup.foot_length(self) -> Int { @foot * mm }
 // The inside of a size 8½ is 174 mm long, and each half size adds 4 mm.
 pub fn Setup.shoe_length(self) -> Int { (174 + (@size - least_size) * 4) * mm }
 
-pub fn Setup.size_text(self) -> Text {
-  if @size % 2 == 0 { "{@size / 2}" } else { "{@size / 2}½" }
+pub fn size_text(size: HalfSizes) -> Text {
+  if size % 2 == 0 { "{size / 2}" } else { "{size / 2}½" }
 }
 
 // The height that the foot stands at.

@@ -22,6 +22,17 @@ pub fn close() {
   @today = none
 }
 
+pub fn sell() {
+  machine.switch_off()
+  if edit @today is some(day) { day.sell() }
+}
+
+pub fn next_customer() {
+  machine.switch_off()
+  fitting.lift_thumb()
+  if edit @today is some(day) { day.next_customer() }
+}
+
 pub fn try_on(size: HalfSizes) {
   if edit @today is some(day) { day.try_on(size) }
 }

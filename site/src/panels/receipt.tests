@@ -1,0 +1,52 @@
+import test_tabs { BrowserTab, css, wait }
+import ../helpers { look, open_day, sell_and_move_on, words }
+
+with test_tabs
+
+fn receipt(tab: BrowserTab) -> Text { words(tab, "#receipt dd") }
+
+fn open_fooled() -> BrowserTab {
+  tab = open_day()
+  tab.type("Shoe size", "18")
+  look(tab)
+  expect words(tab, "#screen :is(.verdict, .gap)") == "Perfect fit | Looks like 15.0 mm"
+  expect tab.count(css("#receipt")) == 0 and not tab.is_visible("Next customer")
+  tab.click("Sell this pair")
+  tab
+}
+
+test "the screen fools the clerk, and the receipt tells the truth (case 1)" {
+  tab = open_fooled()
+  wait(1s)
+  expect tab.is_visible("Switch the beam on") and tab.is_focused(css("#receipt"))
+  expect receipt(tab) == "9 | 15.0 mm | 6.0 mm | Too snug | 10 and 10½"
+  expect words(tab, "#outline .gap") == "Really 6.0 mm"
+}
+
+test "a sale is final, and the next customer finds the tube where it was left (case 2)" {
+  tab = open_fooled()
+  tab.type("Shoe size", "20")
+  tab.type("Tube depth", "160")
+  tab.click("Switch the beam on")
+  wait(1950ms)
+  expect words(tab, "#outline .verdict") == "Perfect fit" and tab.is_disabled("Sold")
+  expect receipt(tab) == "9 | 15.0 mm | 6.0 mm | Too snug | 10 and 10½"
+  expect words(tab, "#wall .total b") == "1.90"
+
+  tab.click("Next customer")
+  wait(1s)
+  expect words(tab, "#customer h2") == "Customer 2 of 5 Ruth"
+  expect tab.is_focused(css("#customer h2")) and tab.count(css("#receipt")) == 0
+  expect words(tab, "#controls .slider b") == "9½ · 182 mm | 150 mm | 160 mm"
+  expect words(tab, ".locked p:first-child b") == "8 mm" and tab.is_visible("Switch the beam on")
+}
+
+test "a pair can be sold without a look, and nobody follows the fifth customer" {
+  tab = open_day()
+  for _ in 0..4 { sell_and_move_on(tab) }
+  tab.type("Shoe size", "20")
+  tab.click("Sell this pair")
+  expect words(tab, "#receipt h2") == "June’s receipt"
+  expect receipt(tab) == "10 | 17.4 mm | 5.0 mm | Pinching | 11 and 11½"
+  expect not tab.is_visible("Next customer")
+}
