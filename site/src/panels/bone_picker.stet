@@ -3,6 +3,7 @@ import ../rules/foot { Bone }
 import ../rules/optics { Tube }
 import ../rules/setup { Setup, nail_height }
 import ../rules/space { length_text }
+import ../state/clerking
 import ../state/fitting
 import ../state/following
 import ../state/machine
@@ -20,11 +21,15 @@ pub view BonePicker() {
   </select>
   <p id="ray-story">
     if following.bone is some(bone) {
-      if machine.is_on {
-        {story(bone, fitting.current.tube)}
-      } else {
+      if not machine.is_on {
         "Switch the beam on to follow this bone’s ray."
+      } else if clerking.is_covered {
+        "Until the sale, its ray shows only on the screen."
+      } else {
+        {story(bone, fitting.current.tube)}
       }
+    } else if clerking.is_covered {
+      "Touch any bone on the lit screen to follow its ray."
     } else {
       "Touch any bone, in any picture, to follow its ray."
     }

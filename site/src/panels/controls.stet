@@ -79,7 +79,11 @@ view Verdicts() {
     if machine.is_on {
       <Judgment whose="Clerk says" verdict={fit.screen_verdict(fitting.current)}/>
     }
-    <Judgment whose="True fit" verdict={fit.true_verdict(fitting.current)}/>
+    if clerking.is_covered {
+      <p><b>"True fit"</b><span>"hidden"</span></p>
+    } else {
+      <Judgment whose="True fit" verdict={fit.true_verdict(fitting.current)}/>
+    }
   </div>
 }
 
@@ -107,7 +111,7 @@ view Sell(is_sold: Bool) {
 view Locked() {
   <div class="locked" role="group" aria-label="Locked">
     <Fixed label="Sole thickness" reading="{fitting.current.sole} mm"/>
-    <Fixed label="Toe curl" reading={curl_text(fitting.current)}/>
+    <Fixed label="Toe curl" reading={if clerking.is_covered { "hidden" } else { curl_text(fitting.current) }}/>
   </div>
 }
 

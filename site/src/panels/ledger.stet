@@ -2,6 +2,7 @@
 import ../rules/fit { least_perfect, most_perfect }
 import ../rules/setup { Setup }
 import ../rules/space { length_text, mm }
+import ../state/clerking
 import ../state/fitting
 import ../state/machine
 
@@ -17,6 +18,7 @@ table Cause   | title: Str {
 
 fn note_on(cause: Cause) -> Text {
   match cause {
+    :room if clerking.is_covered => "Its length, less that of her foot."
     :room => "Its length, less the {fitting.current.foot} mm of her foot."
     :curl => "Scrunching them draws the tips back."
     :flesh => "The screen shows the bone, and not its cushion."
@@ -60,7 +62,14 @@ fn Bar.figure(self) -> Text {
   sign + length_text(@to - @from)
 }
 
-live rows = bars_of(fitting.current)
+// Before a sale the bars are empty, so that not even the axis tells of them.
+live rows = if clerking.is_covered {
+  Cause.all.map(cause => Bar { cause, from: 0, to: 0 })
+} else {
+  bars_of(fitting.current)
+}
+
+live shows_all = machine.is_on or clerking.is_sold
 
 // The axis holds still for ordinary gaps, and stretches for wild ones.
 live axis_start = min(-7 * mm, @rows.map(bar => bar.to).min() else 0)
@@ -73,7 +82,9 @@ pub view Ledger() {
       "The clerk judges from the big toe’s bone to the nail in front of it, and calls "
       <mark>"{least_perfect / mm} to {most_perfect / mm} mm"</mark>
       " a perfect fit. "
-      if machine.is_on {
+      if clerking.is_covered {
+        "Sell her a pair to see what the machine added."
+      } else if @shows_all {
         "Only the first bar is room that she can grow into."
       } else {
         "Switch the beam on to see what the machine adds."
@@ -86,7 +97,7 @@ pub view Ledger() {
 }
 
 view Row(bar: Bar) {
-  is_known = machine.is_on or not bar.cause.needs_beam()
+  is_known = not clerking.is_covered and (@shows_all or not bar.cause.needs_beam())
 
   <li class="cause-{bar.cause.name}">
     <div><span class="title">{bar.cause.title}</span><small>{note_on(bar.cause)}</small></div>

@@ -10,7 +10,7 @@ fn open_fooled() -> BrowserTab {
   tab.type("Shoe size", "18")
   look(tab)
   expect words(tab, "#screen :is(.verdict, .gap)") == "Perfect fit | Looks like 15.0 mm"
-  expect tab.count(css("#receipt")) == 0 and not tab.is_visible("Next customer")
+  expect tab.count(css("#outline .verdict, #receipt")) == 0 and not tab.is_visible("Next customer")
   tab.click("Sell this pair")
   tab
 }
@@ -21,6 +21,9 @@ test "the screen fools the clerk, and the receipt tells the truth (case 1)" {
   expect tab.is_visible("Switch the beam on") and tab.is_focused(css("#receipt"))
   expect receipt(tab) == "9 | 15.0 mm | 6.0 mm | Too snug | 10 and 10½"
   expect words(tab, "#outline .gap") == "Really 6.0 mm"
+  expect words(tab, "#ledger li b")
+    == "6.0 mm | +0.0 mm | 6.0 mm | +4.0 mm | +3.0 mm | +2.0 mm | 15.0 mm"
+  expect words(tab, ".cause-room small") == "Its length, less the 172 mm of her foot."
 }
 
 test "a sale is final, and the next customer finds the tube where it was left (case 2)" {

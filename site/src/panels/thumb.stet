@@ -7,6 +7,7 @@ import ../rules/press
 import ../rules/setup { Setup }
 import ../rules/shoe
 import ../rules/space { Point, length_text, mm }
+import ../state/clerking
 import ../state/fitting
 
 pub view Thumb() {
@@ -72,10 +73,18 @@ view Pressing() {
   }
 
   live pressed = press.thumb_tip(fitting.current).raised(2 * mm)
+
+  // Waiting over the middle of the gap would give the gap away.
+  live hover_x = if clerking.is_covered {
+    fitting.current.shoe_length() - press.thumb_width / 2
+  } else {
+    @pressed.x
+  }
+
   live tip = if fitting.is_thumb_down {
     @pressed
   } else {
-    Point { ..@pressed, z: fitting.current.insole() + 38 * mm }
+    Point { x: @hover_x, y: 0, z: fitting.current.insole() + 38 * mm }
   }
 
   <svg

@@ -1,6 +1,7 @@
 // The strip of tools under the pictures.
 import icons { Icon }
 import ../pictures/camera { Zoom }
+import ../state/clerking
 import ../state/measuring
 import ../state/viewing
 import ./bone_picker { BonePicker }
@@ -32,6 +33,7 @@ pub view Tools() {
       <p>
         "The ruler starts on each picture’s gap. Drag across a picture to measure anything else. "
         "Or tab to one: the arrow keys move the ruler’s far end, and with Shift its zero."
+        if clerking.is_covered { " Until the sale, it works only on the lit screen." }
       </p>
     }
   </section>

@@ -3,6 +3,7 @@ import ../rules/fit
 import ../rules/optics { screen_back, screen_front, screen_height }
 import ../rules/shoe
 import ../rules/space { Point, in_mm, length_text }
+import ../state/clerking
 import ../state/fitting
 import ../state/machine
 import ../state/measuring
@@ -22,6 +23,7 @@ const screen_y = in_mm(-screen_height)
 const fan_rays = 14
 
 live focus = from_side(fitting.current.tube.focus())
+live shows_shadows = machine.is_on and not clerking.is_covered
 
 // Where the ray through a point lands.
 fn landing(point: Point) -> Spot { from_side(fitting.current.tube.shadow(point)) }
@@ -32,10 +34,10 @@ pub view Cutaway() {
     <Cabinet/>
     if machine.is_on { <Fan/> }
     <ShodFoot cap={shoe.toe_cap(fitting.current)}/>
-    <Bones picture={:cutaway}/>
+    if not clerking.is_covered { <Bones picture={:cutaway}/> }
     <g class="overlay">
       <ScreenEdge/>
-      if machine.is_on { <GapRays/> }
+      if @shows_shadows { <GapRays/> }
     </g>
     <Ray picture={:cutaway}/>
     <XRayTube/>
@@ -60,7 +62,7 @@ view ScreenEdge() {
     width={screen_right - screen_left}
     height="7"
   />
-  if machine.is_on {
+  if @shows_shadows {
     for bone in fitting.posed.bones {
       back = landing(Point { ..bone.back.center, x: bone.back.center.x - bone.back.radius })
       start = Spot { ..back, x: max(back.x, screen_left) }

@@ -1,4 +1,5 @@
 // The golden ray through the bone that's being followed.
+import ../state/clerking
 import ../state/fitting
 import ../state/following
 import ../state/machine
@@ -20,6 +21,8 @@ pub view Ray(picture: Picture) {
       d="M-8,-2 h6 v-6 h4 v6 h6 v4 h-6 v6 h-4 v-6 h-6 Z"
     />
   }
+
+  if clerking.is_covered and picture != :screen { return }
 
   bone = following.bone else return
   points = [tube.focus(), bone.tip(), tube.shadow(bone.tip())]

@@ -54,9 +54,21 @@ view Child() {
   </g>
 }
 
+table Mood | mouth: Str {
+  blank    | "M80,-752 h32"
+  sore     | "M78,-746 q18,-20 36,0"
+  glad     | "M72,-762 q24,30 48,0"
+}
+
 view Face() {
   hair = clerking.today?.girl().hair else "#8a4526"
-  is_sore = fit.true_verdict(fitting.current) is :pinching | :snug
+  mood: Mood = if clerking.is_covered {
+    :blank
+  } else if fit.true_verdict(fitting.current) is :pinching | :snug {
+    :sore
+  } else {
+    :glad
+  }
 
   <path d="M-44,-850 C-150,-870 -160,-760 -128,-690 C-90,-720 -96,-790 -44,-810 Z" fill={hair}/>
   <circle cx="48" cy="-804" r="104" fill="#f3c7a4"/>
@@ -68,12 +80,7 @@ view Face() {
   <circle class="backdrop" cx="44" cy="-764" r="18" fill="#f59fa8"/>
   <circle cx="68" cy="-800" r="7" fill="#17403a"/>
   <circle cx="124" cy="-800" r="7" fill="#17403a"/>
-  <path
-    class="mouth"
-    class.sore={is_sore}
-    d={if is_sore { "M78,-746 q18,-20 36,0" } else { "M72,-762 q24,30 48,0" }}
-    fill="none"
-  />
+  <path class="mouth {mood.name}" d={mood.mouth} fill="none"/>
 }
 
 view Clerk() {

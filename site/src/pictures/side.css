@@ -5,3 +5,6 @@
 .flesh-edge { fill: none; stroke: #7c4a33; stroke-width: 1.2 }
 .flesh { fill: var(--skin) }
 .nail { stroke: white; stroke-width: 1; stroke-linecap: round }
+.closed .upper { fill: var(--leather) }
+.sock { fill: white }
+.laces { stroke: var(--cream); stroke-width: 1.8; stroke-linecap: round }

@@ -10,6 +10,12 @@ pub var today: Day? = none
 
 pub live is_open = @today is not none
 
+// While this holds, only the lit screen and the pressed thumb may tell of her foot or her curl.
+pub live is_covered = @today is some(day) and not day.is_sold()
+
+// A sale shows what the machine adds, even with the beam off.
+pub live is_sold = @today is some(day) and day.is_sold()
+
 pub fn open() {
   machine.switch_off()
   fitting.lift_thumb()

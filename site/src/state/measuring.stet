@@ -2,6 +2,7 @@
 import ../pictures/picture { Picture }
 import ../pictures/shapes { Spot }
 import ../pictures/span { Span, across_gap, landmarks }
+import ./clerking
 import ./fitting
 import ./machine
 import ./viewing
@@ -24,8 +25,10 @@ pub fn toggle() {
   viewing.zoom_to(if @is_out { :toes } else { :foot })
 }
 
-// There's nothing to measure on a dark screen.
-pub fn can_measure(picture: Picture) -> Bool { @is_out and (picture != :screen or machine.is_on) }
+// There's nothing to measure on a dark screen, and in a closed shoe the ruler would find the toe.
+pub fn can_measure(picture: Picture) -> Bool {
+  @is_out and (if picture == :screen { machine.is_on } else { not clerking.is_covered })
+}
 
 fn moved_in(picture: Picture) -> Span? {
   if @drag is some(drag) and drag.picture == picture and drag.drawn is some(drawn) { return drawn }
