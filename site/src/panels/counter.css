@@ -16,6 +16,12 @@ section { display: flex; flex-wrap: wrap; gap: 4px 24px; align-items: center; mi
 h2 { color: #8f1741; font-size: 1.4rem; line-height: 1.1; outline: none }
 h2 small { display: block; color: var(--soft-ink); font: 400 0.8rem / 1.3 var(--font-sans) }
 
+.task { flex: 1; font-size: 1.08rem; line-height: 1.2 }
+.tally { color: var(--soft-ink); font-size: 0.8rem; line-height: 1.3; white-space: nowrap }
+.tally b { display: block; color: var(--ink); font-size: 1.15rem; font-variant-numeric: tabular-nums }
+
 @media (width < 640px) {
   .counter { grid-template-columns: minmax(0, 1fr); gap: 8px }
+  section { justify-content: space-between; column-gap: 8px; padding-inline: 10px }
+  .task { display: none }
 }

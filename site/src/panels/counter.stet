@@ -26,5 +26,13 @@ view Serving(day: Day) {
     <h2 id="customer-name" tabindex="-1">
       <small>"Customer {day.turn + 1} of {customers_per_day} "</small>{day.girl().first_name}
     </h2>
+    <p class="task">
+      if day.is_sold() {
+        "Sold. Now you can see how it really fits."
+      } else {
+        "Find her size, and sell her a pair."
+      }
+    </p>
+    <p class="tally" id="thumbs-left">"Thumbs left "<b>"{day.thumbs_left()}"</b></p>
   </section>
 }

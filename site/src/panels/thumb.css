@@ -15,7 +15,8 @@ section {
 .words { display: grid; gap: 14px; align-content: center; justify-items: start; padding: 20px 28px }
 h2 { font-size: 1.6rem }
 .finding { min-height: 120px }
-.measure { color: var(--soft-ink); font-weight: 700 }
+#refusal b { color: var(--deep-pink) }
+.measure, .allowance { color: var(--soft-ink); font-weight: 700 }
 .reading { display: flex; gap: 14px; align-items: center }
 .reading b { font-size: 2rem; font-variant-numeric: tabular-nums }
 

@@ -2,6 +2,7 @@
 import icons { Icon }
 import ../pictures/picture { from_side }
 import ../pictures/side { ShodFoot }
+import ../rules/day { Day }
 import ../rules/fit { Verdict }
 import ../rules/press
 import ../rules/setup { Setup }
@@ -27,6 +28,7 @@ pub view Thumb() {
         "Press on the end of the shoe and feel for the toe. A good fit leaves about a thumb’s width. "
         "No sole or tube can fool it, and it never turns a tile."
       </p>
+      if clerking.today is some(day) { <p class="allowance">{allowance(day)}</p> }
       <button class="primary" on.click={fitting.toggle_thumb()}>
         <Icon name={icons.fingerprint_pattern}/>
         if fitting.is_thumb_down { "Lift your thumb" } else { "Press with your thumb" }
@@ -39,10 +41,35 @@ pub view Thumb() {
             <span class="verdict verdict-{verdict.name}">{verdict.label}</span>
           </p>
           <p class="feeling">{knuckles(fitting.current)} {advice(verdict)}</p>
+        } else if clerking.today?.thumb == :refused {
+          <Refusal/>
         }
       </div>
     </div>
   </section>
+}
+
+fn allowance(day: Day) -> Text {
+  terms = if day.is_sold() {
+    "After a sale, the thumb is free."
+  } else if day.is_thumb_free() {
+    "She’s covered, in every size."
+  } else {
+    "One covers a customer in every size."
+  }
+
+  "{day.thumbs_left().with_noun("thumb", "thumbs")} left today. {terms}"
+}
+
+view Refusal() {
+  // On a phone the press may have been on the picture, which is well above this.
+  task come_into_view { Window.scroll_into_view("refusal") }
+
+  <p id="refusal">
+    <b>"No more thumbs today. "</b>
+    "The shop wants its machine used, and you’ve thumbed two customers already. "
+    "Sell her a pair, and then you can press."
+  </p>
 }
 
 fn knuckles(setup: Setup) -> Text {

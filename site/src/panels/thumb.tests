@@ -1,5 +1,5 @@
-import test_tabs { css, wait }
-import ../helpers { drawn, open_shop, rig, stripe, words }
+import test_tabs { BrowserTab, css, wait }
+import ../helpers { drawn, open_day, open_shop, rig, sell_and_move_on, stripe, words }
 
 with test_tabs
 
@@ -98,4 +98,44 @@ test "in every size and curl, the thumb judges the figure that it shows, and fee
       }
     }
   }
+}
+
+fn finding(tab: BrowserTab) -> Text { words(tab, "#thumb .reading > *, #thumbs-left b") }
+
+test "only two customers a day can be thumbed before their sale (case 4)" {
+  tab = open_day()
+  expect words(tab, "#thumbs-left") == "Thumbs left 2"
+  tab.click("Press with your thumb")
+  expect finding(tab) == "1 | 10.0 mm | Too snug"
+  tab.click("Lift your thumb")
+  tab.type("Shoe size", "20")
+  tab.click("Press with your thumb")
+  expect finding(tab) == "1 | 14.0 mm | Perfect fit"
+  expect words(tab, ".allowance") == "1 thumb left today. She’s covered, in every size."
+  expect tab.count(css(".closed")) == 3 and tab.count(css("#outline .verdict, .toe")) == 0
+
+  sell_and_move_on(tab)
+  expect finding(tab) == "1"
+  tab.click("Sell this pair")
+  tab.click("Press with your thumb")
+  expect finding(tab) == "1 | −2.0 mm | Pinching"
+
+  tab.click("Next customer")
+  tab.click("Press with your thumb")
+  expect finding(tab) == "0 | 14.0 mm | Perfect fit"
+  tab.click("Lift your thumb")
+  tab.click("Press with your thumb")
+  expect finding(tab) == "0 | 14.0 mm | Perfect fit"
+
+  sell_and_move_on(tab)
+  expect tab.count(css("#refusal")) == 0
+  (hand, cap) = (drawn(tab, "#thumb .hand", "transform"), drawn(tab, "#thumb .upper", "d"))
+  tab.click(each("Press with your thumb", css("#thumb .picture")))
+  expect finding(tab) == "0" and tab.has_text(css("#thumb [role=status]"), "wants its machine used")
+  expect drawn(tab, "#thumb .hand", "transform") == hand and drawn(tab, "#thumb .upper", "d") == cap
+
+  tab.click("Sell this pair")
+  expect tab.count(css("#refusal")) == 0
+  tab.click("Press with your thumb")
+  expect finding(tab) == "0 | 5.0 mm | Pinching"
 }

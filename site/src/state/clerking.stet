@@ -18,13 +18,12 @@ pub live is_sold = @today is some(day) and day.is_sold()
 
 pub fn open() {
   machine.switch_off()
-  fitting.lift_thumb()
+  fitting.lift_usual_thumb()
   @today = Day(first_customers)
 }
 
 pub fn close() {
   machine.switch_off()
-  fitting.lift_thumb()
   @today = none
 }
 
@@ -35,7 +34,6 @@ pub fn sell() {
 
 pub fn next_customer() {
   machine.switch_off()
-  fitting.lift_thumb()
   if edit @today is some(day) { day.next_customer() }
 }
 
@@ -45,4 +43,8 @@ pub fn try_on(size: HalfSizes) {
 
 pub fn move_tube(tube: Tube) {
   if edit @today is some(day) { day.move_tube(tube) }
+}
+
+pub fn toggle_thumb() {
+  if edit @today is some(day) { day.toggle_thumb() }
 }

@@ -6,11 +6,14 @@ import ./clerking
 
 // The usual child waits, just as she was left, while the shop is open.
 var usual = Setup {}
+var is_usual_thumb_down = false
+
 pub var is_wiggling = not Window.matches_media("(prefers-reduced-motion: reduce)")
-pub var is_thumb_down = false
 var wiggle = 0.0
 
 pub live current = clerking.today?.setup() else @usual
+pub live is_thumb_down = if clerking.today is some(day) { day.thumb == :down } else { @is_usual_thumb_down }
+
 pub live posed = pose(@current, if @is_wiggling { @wiggle } else { none })
 
 pub fn try_on(size: HalfSizes) {
@@ -28,9 +31,11 @@ pub fn set_curl(curl: Curl) { @usual.curl = curl }
 
 pub fn set_wiggling(is_on: Bool) { @is_wiggling = is_on }
 
-pub fn toggle_thumb() { @is_thumb_down = not @is_thumb_down }
+pub fn toggle_thumb() {
+  if clerking.is_open { clerking.toggle_thumb() } else { @is_usual_thumb_down = not @is_usual_thumb_down }
+}
 
-pub fn lift_thumb() { @is_thumb_down = false }
+pub fn lift_usual_thumb() { @is_usual_thumb_down = false }
 
 task wiggle_toes {
   run while @is_wiggling
