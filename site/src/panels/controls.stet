@@ -1,5 +1,6 @@
 // The machine's switches and sliders.
 import icons { Icon }
+import ../rules/exposure { glimmers_text }
 import ../rules/fit { Verdict }
 import ../rules/optics { Along, Depth, Tube, least_along, least_depth, most_along, most_depth }
 import ../rules/setup {
@@ -80,7 +81,7 @@ view Verdicts() {
       <Judgment whose="Clerk says" verdict={fit.screen_verdict(fitting.current)}/>
     }
     if clerking.is_covered {
-      <p><b>"True fit"</b><span>"hidden"</span></p>
+      <p><b>"Her dose"</b><span>"{glimmers_text(clerking.dose)} glimmers"</span></p>
     } else {
       <Judgment whose="True fit" verdict={fit.true_verdict(fitting.current)}/>
     }

@@ -19,6 +19,8 @@ h2 small { display: block; color: var(--soft-ink); font: 400 0.8rem / 1.3 var(--
 .task { flex: 1; font-size: 1.08rem; line-height: 1.2 }
 .tally { color: var(--soft-ink); font-size: 0.8rem; line-height: 1.3; white-space: nowrap }
 .tally b { display: block; color: var(--ink); font-size: 1.15rem; font-variant-numeric: tabular-nums }
+#dose b { color: var(--deep-lilac) }
+#dose small { font-size: 0.8rem; font-weight: 400 }
 
 @media (width < 640px) {
   .counter { grid-template-columns: minmax(0, 1fr); gap: 8px }

@@ -2,6 +2,7 @@
 import icons { Icon }
 import ../rules/customer { customers_per_day }
 import ../rules/day { Day }
+import ../rules/exposure { glimmers_text }
 import ../state/clerking
 import ./challenges { Challenges }
 
@@ -34,5 +35,8 @@ view Serving(day: Day) {
       }
     </p>
     <p class="tally" id="thumbs-left">"Thumbs left "<b>"{day.thumbs_left()}"</b></p>
+    <p class="tally" id="dose">
+      "Her dose "<b>"{glimmers_text(clerking.dose)} "<small>"glimmers"</small></b>
+    </p>
   </section>
 }

@@ -1,4 +1,4 @@
-import test_tabs { css, role, wait }
+import test_tabs { BrowserTab, css, role, wait }
 import ../helpers { drawn, look, open_day, open_lit_shop, open_shop, rig, words }
 
 with test_tabs
@@ -62,4 +62,51 @@ test "no star is won during a day, even by an answer that was being held as it b
   tab.click("Press with your thumb")
   wait(1s)
   expect words(tab, ".medal") == "1 | 2 | 3 | 4 | ★"
+}
+
+fn dose(tab: BrowserTab) -> Text { words(tab, "#dose b") }
+
+test "her dose starts from nothing, whatever the wall says, and grows with each pulse" {
+  tab = open_shop()
+  look(tab)
+  tab.click("Open the shop")
+  wait(1s)
+  expect dose(tab) == "0.00 glimmers"
+  tab.click("Switch the beam on")
+  wait(450ms)
+  expect dose(tab) == "0.17 glimmers"
+  tab.type("Tube depth", "200")
+  wait(500ms)
+  expect dose(tab) == "0.42 glimmers" and words(tab, "#wall .total b") == "0.76"
+}
+
+test "another tab's looks reach the wall and not her dose, even at the same time (case 8)" {
+  (shop, other) = (open_day(), open_shop())
+  is_together = each(false, true)
+  shop.click("Switch the beam on")
+  if is_together {
+    wait(20ms)
+    other.click("Switch the beam on")
+  }
+
+  wait(950ms)
+  shop.click("Switch the beam off")
+  if is_together {
+    wait(1s)
+  } else {
+    other.click("Switch the beam on")
+    wait(1950ms)
+  }
+
+  other.click("Switch the beam off")
+  wait(1s)
+  expect words(shop, "#wall .total b") == "1.02" and words(other, "#wall .total b") == "1.02"
+  expect dose(shop) == "0.34 glimmers"
+}
+
+test "her dose stops with the wall, at the largest count" {
+  tab = open_day()
+  tab.store(:local, "exposure", "\{\"sparks\":{(1 << 56) - 50}\}")
+  look(tab)
+  expect dose(tab) == "0.05 glimmers"
 }

@@ -1,6 +1,7 @@
 // What was sold to the customer who's in the shop, and how it really fits.
 import icons { Icon }
 import ../rules/day { Day }
+import ../rules/exposure { glimmers_text }
 import ../rules/fit
 import ../rules/setup { Setup, size_text }
 import ../rules/space { length_text }
@@ -26,6 +27,7 @@ pub view Receipt(day: Day) {
         <span class="verdict verdict-{verdict.name}">{verdict.label}</span>
       </Line>
       <Line name="Perfect sizes">{perfect_sizes_text(sale.setup)}</Line>
+      <Line name="Her dose">"{glimmers_text(clerking.dose)} glimmers"</Line>
     </dl>
     if not day.is_over() {
       <button

@@ -19,7 +19,7 @@ test "the screen fools the clerk, and the receipt tells the truth (case 1)" {
   tab = open_fooled()
   wait(1s)
   expect tab.is_visible("Switch the beam on") and tab.is_focused(css("#receipt"))
-  expect receipt(tab) == "9 | 15.0 mm | 6.0 mm | Too snug | 10 and 10½"
+  expect receipt(tab) == "9 | 15.0 mm | 6.0 mm | Too snug | 10 and 10½ | 0.34 glimmers"
   expect words(tab, "#outline .gap") == "Really 6.0 mm"
   expect words(tab, "#ledger li b")
     == "6.0 mm | +0.0 mm | 6.0 mm | +4.0 mm | +3.0 mm | +2.0 mm | 15.0 mm"
@@ -33,7 +33,7 @@ test "a sale is final, and the next customer finds the tube where it was left (c
   tab.click("Switch the beam on")
   wait(1950ms)
   expect words(tab, "#outline .verdict") == "Perfect fit" and tab.is_disabled("Sold")
-  expect receipt(tab) == "9 | 15.0 mm | 6.0 mm | Too snug | 10 and 10½"
+  expect receipt(tab) == "9 | 15.0 mm | 6.0 mm | Too snug | 10 and 10½ | 1.90 glimmers"
   expect words(tab, "#wall .total b") == "1.90"
 
   tab.click("Next customer")
@@ -42,6 +42,7 @@ test "a sale is final, and the next customer finds the tube where it was left (c
   expect tab.is_focused(css("#customer h2")) and tab.count(css("#receipt")) == 0
   expect words(tab, "#controls .slider b") == "9½ · 182 mm | 150 mm | 160 mm"
   expect words(tab, ".locked p:first-child b") == "8 mm" and tab.is_visible("Switch the beam on")
+  expect words(tab, "#dose b") == "0.00 glimmers" and words(tab, "#wall .total b") == "1.90"
 }
 
 test "a pair can be sold without a look, and nobody follows the fifth customer" {
@@ -50,6 +51,6 @@ test "a pair can be sold without a look, and nobody follows the fifth customer" 
   tab.type("Shoe size", "20")
   tab.click("Sell this pair")
   expect words(tab, "#receipt h2") == "June’s receipt"
-  expect receipt(tab) == "10 | 17.4 mm | 5.0 mm | Pinching | 11 and 11½"
+  expect receipt(tab) == "10 | 17.4 mm | 5.0 mm | Pinching | 11 and 11½ | 0.00 glimmers"
   expect not tab.is_visible("Next customer")
 }

@@ -1,4 +1,5 @@
-// A day in the shop.
+// A day in the shop. Here `own_sparks` is all that this tab has put on the wall so far, and a dose
+// is how far that rose during one visit.
 import ./customer { Customers, Girl, customers_per_day }
 import ./optics { Tube }
 import ./setup { HalfSizes, Setup }
@@ -27,9 +28,18 @@ pub type Day {
   thumbed: List<Turn> = [],
   size: HalfSizes = arrival_size,
   tube: Tube = opening_tube,
+
+  // The tab's own sparks as the day began and as this customer came in, and the doses between.
+  opened_at: Size,
+  arrived_at: Size,
+  past_doses: List<Int> = [],
 }
   // Nobody leaves without a pair, and nobody buys two.
   claim @turn <= @sales.size <= @turn + 1
+
+  // Every spark of the day went to just one customer.
+  claim @past_doses.size == @turn and @past_doses.sum() == @arrived_at - @opened_at
+  claim every method { @opened_at == old @opened_at }
 
   // The thumb is never down on a closed shoe without being counted, and only two ever are.
   claim if @thumb == :down and @sales.size == @turn { @thumbed.has(@turn) }
@@ -48,12 +58,13 @@ pub type Day {
     @sales.size >= old @sales.size and every i, sale in old @sales { @sales[i] == sale }
   }
 
-pub fn Day.new(customers: Customers) -> Day {
+pub fn Day.new(customers: Customers, own_sparks: Size) -> Day {
   claim result.customers == customers and result.turn == 0 and not result.is_sold()
   claim result.size == 19 and result.tube == Tube { along: 150, depth: 240 }
   claim result.thumb == :up and result.thumbs_left() == 2
+  claim result.opened_at == own_sparks and result.doses(own_sparks) == [0]
 
-  Day { customers }
+  Day { customers, opened_at: own_sparks, arrived_at: own_sparks }
 }
 
 pub fn Day.girl(self) -> Girl { Girl.all[@turn] }
@@ -66,6 +77,13 @@ pub fn Day.setup(self) -> Setup {
 pub fn Day.is_sold(self) -> Bool { @sales.size > @turn }
 
 pub fn Day.is_over(self) -> Bool { @sales.size == customers_per_day }
+
+// There's one for each customer who has come in.
+pub fn Day.doses(self, own_sparks: Size) -> List<Int> {
+  claim result.size == @turn + 1 and result.sum() == own_sparks - @opened_at
+
+  @past_doses + [own_sparks - @arrived_at]
+}
 
 pub fn Day.try_on(edit self, size: HalfSizes) { @size = size }
 
@@ -109,15 +127,17 @@ pub fn Day.sell(edit self) {
   if @thumb == :refused { @thumb = :up }
 }
 
-pub fn Day.next_customer(edit self) {
+pub fn Day.next_customer(edit self, own_sparks: Size) {
   claim if old @is_sold() and old @turn < 4 {
     @turn == old @turn + 1 and not @is_sold() and @size == 19 and @tube == old @tube
-      and @thumb == :up
+      and @thumb == :up and @doses(own_sparks) == old @doses(own_sparks) + [0]
   } else {
     identical(self, old self)
   }
 
   if not @is_sold() or @is_over() { return }
+  @past_doses = @doses(own_sparks)
+  @arrived_at = own_sparks
   @turn += 1
   @size = arrival_size
   @thumb = :up

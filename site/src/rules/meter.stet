@@ -3,8 +3,11 @@
 import ./exposure { Beam, Exposure }
 import ./optics { Depth }
 
-pub type Meter { pub readonly reading: Exposure }
+// `own` is the part of the reading that this tab's pulses have added since the page was loaded.
+pub type Meter { pub readonly reading: Exposure, pub readonly own: Size = 0 }
   claim every method { @reading.sparks >= old @reading.sparks }
+  claim every method { @own >= old @own }
+  claim @own <= @reading.sparks
 
 pub fn Meter.new() -> Meter {
   claim result.reading.sparks == 0
@@ -12,6 +15,16 @@ pub fn Meter.new() -> Meter {
   Meter { reading: Exposure() }
 }
 
-pub fn Meter.pulse(edit self, beam: Beam, depth: Depth) { @reading.pulse(beam, depth) }
+pub fn Meter.pulse(edit self, beam: Beam, depth: Depth) {
+  claim @own - old @own == @reading.sparks - old @reading.sparks
 
-pub fn Meter.catch_up(edit self, other: Exposure) { @reading.catch_up(other) }
+  earlier = @reading.sparks
+  @reading.pulse(beam, depth)
+  @own += @reading.sparks - earlier
+}
+
+pub fn Meter.catch_up(edit self, other: Exposure) {
+  claim @own == old @own
+
+  @reading.catch_up(other)
+}

@@ -5,6 +5,7 @@ import ../rules/optics { Tube }
 import ../rules/setup { HalfSizes }
 import ./fitting
 import ./machine
+import ./metering
 
 pub var today: Day? = none
 
@@ -16,10 +17,15 @@ pub live is_covered = @today is some(day) and not day.is_sold()
 // A sale shows what the machine adds, even with the beam off.
 pub live is_sold = @today is some(day) and day.is_sold()
 
+pub live doses: List<Int> = @today?.doses(metering.own_sparks()) else []
+
+// The dose of the customer who's in the shop.
+pub live dose = @doses.last() else 0
+
 pub fn open() {
   machine.switch_off()
   fitting.lift_usual_thumb()
-  @today = Day(first_customers)
+  @today = Day(first_customers, metering.own_sparks())
 }
 
 pub fn close() {
@@ -34,7 +40,7 @@ pub fn sell() {
 
 pub fn next_customer() {
   machine.switch_off()
-  if edit @today is some(day) { day.next_customer() }
+  if edit @today is some(day) { day.next_customer(metering.own_sparks()) }
 }
 
 pub fn try_on(size: HalfSizes) {

@@ -11,6 +11,13 @@ pub fn spent() -> Exposure {
   @only_meter.reading
 }
 
+// What this tab has put on the wall since the page was loaded.
+pub fn own_sparks() -> Size {
+  claim result == @only_meter.own
+
+  @only_meter.own
+}
+
 pub fn pulse(beam: Beam) {
   spec price = sparks_per_pulse(fitting.current.tube.depth)
   claim if beam == :off { @only_meter.reading == old @only_meter.reading }
