@@ -2,6 +2,7 @@ import ./panels/beam_button
 import ./panels/challenges
 import ./panels/controls { Controls }
 import ./panels/counter { Counter }
+import ./panels/day_book { DayBook }
 import ./panels/ledger { Ledger }
 import ./panels/receipt { Receipt }
 import ./panels/thumb { Thumb }
@@ -77,7 +78,10 @@ view Page() {
     <Counter/>
     <Controls/>
     <div class="exhibits">
-      if clerking.today is some(day) and day.is_sold() { <Receipt day={day}/> }
+      if clerking.today is some(day) and day.is_sold() {
+        <Receipt day={day}/>
+        if day.is_over() { <DayBook day={day}/> }
+      }
       <div class="pictures">
         <Cutaway/>
         <Screen/>

@@ -8,8 +8,10 @@ import ../state/machine
 import ../state/stars
 
 var current = Challenge.perfect_lie
-live is_met = not clerking.is_open
-  and @current.is_met(fitting.current, machine.beam(), fitting.is_thumb_down)
+
+live is_met =
+  not clerking.is_open and @current.is_met(fitting.current, machine.beam(), fitting.is_thumb_down)
+
 live next = Challenge.all.first_where(it => not is_won(it))
 
 fn is_won(which: Challenge) -> Bool { stars.earned.has(which) }

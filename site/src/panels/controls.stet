@@ -4,8 +4,7 @@ import ../rules/exposure { glimmers_text }
 import ../rules/fit { Verdict }
 import ../rules/optics { Along, Depth, Tube, least_along, least_depth, most_along, most_depth }
 import ../rules/setup {
-  Curl, HalfSizes, Setup, Sole, least_size, least_sole, most_curl, most_size, most_sole,
-  size_text,
+  Curl, HalfSizes, Setup, Sole, least_size, least_sole, most_curl, most_size, most_sole, size_text,
 }
 import ../rules/space { mm }
 import ../state/clerking
@@ -112,7 +111,10 @@ view Sell(is_sold: Bool) {
 view Locked() {
   <div class="locked" role="group" aria-label="Locked">
     <Fixed label="Sole thickness" reading="{fitting.current.sole} mm"/>
-    <Fixed label="Toe curl" reading={if clerking.is_covered { "hidden" } else { curl_text(fitting.current) }}/>
+    <Fixed
+      label="Toe curl"
+      reading={if clerking.is_covered { "hidden" } else { curl_text(fitting.current) }}
+    />
   </div>
 }
 

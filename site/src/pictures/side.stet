@@ -51,8 +51,9 @@ const heel_and_shin = "M14,0 C4,0 1,-8 1,-17 C1,-34 13,-44 13,-66 L9,-111 H70 L6
 
 // The shin has to meet her sock, so only what's in front of it stretches.
 fn foot_and_shin(foot: FootLength) -> Text {
-  x = [100, 133, 138, 128, 118, 108, 88, 72, 44]
-    .map(usual => in_mm(anatomy.stretched(usual * mm, foot)))
+  x = [100, 133, 138, 128, 118, 108, 88, 72, 44].map(
+    usual => in_mm(anatomy.stretched(usual * mm, foot))
+  )
   "{heel_and_shin} C66,-54 {x[0]},-40 {x[1]},-22 C{x[2]},-14 {x[3]},0 {x[4]},0 H{x[5]}"
     + " C{x[6]},0 {x[7]},-7 {x[8]},0 Z"
 }

@@ -96,15 +96,17 @@ pub fn Day.is_thumb_free(self) -> Bool { @is_sold() or @thumbed.has(@turn) }
 
 pub fn Day.toggle_thumb(edit self) {
   spec is_first_press = old (@sales.size == @turn and not @thumbed.has(@turn))
-  claim @thumb == if old @thumb == :down {
-    :up
-  } else if is_first_press and old @thumbs_left() == 0 {
-    :refused
-  } else {
-    :down
-  }
+  claim @thumb
+    == if old @thumb == :down {
+      :up
+    } else if is_first_press and old @thumbs_left() == 0 {
+      :refused
+    } else {
+      :down
+    }
 
-  claim @thumbs_left() == old @thumbs_left() - (if is_first_press and @thumb == :down { 1 } else { 0 })
+  claim @thumbs_left()
+    == old @thumbs_left() - (if is_first_press and @thumb == :down { 1 } else { 0 })
 
   if @thumb == :down {
     @thumb = :up
@@ -129,8 +131,12 @@ pub fn Day.sell(edit self) {
 
 pub fn Day.next_customer(edit self, own_sparks: Size) {
   claim if old @is_sold() and old @turn < 4 {
-    @turn == old @turn + 1 and not @is_sold() and @size == 19 and @tube == old @tube
-      and @thumb == :up and @doses(own_sparks) == old @doses(own_sparks) + [0]
+    @turn == old @turn + 1
+      and not @is_sold()
+      and @size == 19
+      and @tube == old @tube
+      and @thumb == :up
+      and @doses(own_sparks) == old @doses(own_sparks) + [0]
   } else {
     identical(self, old self)
   }

@@ -1,5 +1,5 @@
 // The day in the shop, while it's open. It's never saved.
-import ../rules/customer { first_customers }
+import ../rules/customer { draw_customers, first_customers }
 import ../rules/day { Day }
 import ../rules/optics { Tube }
 import ../rules/setup { HalfSizes }
@@ -8,6 +8,7 @@ import ./machine
 import ./metering
 
 pub var today: Day? = none
+var has_opened = false
 
 pub live is_open = @today is not none
 
@@ -17,15 +18,15 @@ pub live is_covered = @today is some(day) and not day.is_sold()
 // A sale shows what the machine adds, even with the beam off.
 pub live is_sold = @today is some(day) and day.is_sold()
 
-pub live doses: List<Int> = @today?.doses(metering.own_sparks()) else []
-
 // The dose of the customer who's in the shop.
-pub live dose = @doses.last() else 0
+pub live dose = if @today is some(day) { day.doses(metering.own_sparks())[day.turn] } else { 0 }
 
-pub fn open() {
+pub fn start_day() {
   machine.switch_off()
   fitting.lift_usual_thumb()
-  @today = Day(first_customers, metering.own_sparks())
+  customers = if @has_opened { draw_customers() } else { first_customers }
+  @today = Day(customers, metering.own_sparks())
+  @has_opened = true
 }
 
 pub fn close() {

@@ -12,7 +12,12 @@ pub var is_wiggling = not Window.matches_media("(prefers-reduced-motion: reduce)
 var wiggle = 0.0
 
 pub live current = clerking.today?.setup() else @usual
-pub live is_thumb_down = if clerking.today is some(day) { day.thumb == :down } else { @is_usual_thumb_down }
+
+pub live is_thumb_down = if clerking.today is some(day) {
+  day.thumb == :down
+} else {
+  @is_usual_thumb_down
+}
 
 pub live posed = pose(@current, if @is_wiggling { @wiggle } else { none })
 
@@ -32,7 +37,11 @@ pub fn set_curl(curl: Curl) { @usual.curl = curl }
 pub fn set_wiggling(is_on: Bool) { @is_wiggling = is_on }
 
 pub fn toggle_thumb() {
-  if clerking.is_open { clerking.toggle_thumb() } else { @is_usual_thumb_down = not @is_usual_thumb_down }
+  if clerking.is_open {
+    clerking.toggle_thumb()
+  } else {
+    @is_usual_thumb_down = not @is_usual_thumb_down
+  }
 }
 
 pub fn lift_usual_thumb() { @is_usual_thumb_down = false }

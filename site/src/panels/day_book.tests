@@ -1,0 +1,100 @@
+import test_tabs { BrowserTab, css, wait }
+import ../helpers { look, open_day, sell_and_move_on, words }
+
+with test_tabs
+
+fn column(tab: BrowserTab, place: Int) -> Text {
+  words(tab, "#day-book tbody tr > :nth-child({place})")
+}
+
+fn totals(tab: BrowserTab) -> Text { words(tab, "#day-book .summary b") }
+
+// `fitting` is what the clerk does with each customer, once she has the size on that she'll be
+// sold.
+fn serve(tab: BrowserTab, sizes: [Int], fitting: fn(Int)) {
+  for turn, size in sizes {
+    if turn > 0 { tab.click("Next customer") }
+    tab.type("Shoe size", "{size}")
+    fitting(turn)
+    expect tab.count(css("#day-book")) == 0
+    tab.click("Sell this pair")
+  }
+}
+
+test "a day of trusting the screen fits nobody (case 5)" {
+  set_time_limit(120s)
+  tab = open_day()
+  serve(tab, [18, 20, 17, 18, 20], _ => look(tab))
+  expect column(tab, 1) == "Mabel | Ruth | Ida | Pearl | June"
+  expect column(tab, 2) == "9 | 10 | 8½ | 9 | 10"
+  expect column(tab, 3) == "15.0 mm | 15.8 mm | 15.7 mm | 16.9 mm | 17.4 mm"
+  expect column(tab, 4) == "6.0 mm | 2.0 mm | 6.0 mm | 1.0 mm | 5.0 mm"
+  expect column(tab, 5) == "Too snug | Pinching | Too snug | Pinching | Pinching"
+  expect column(tab, 6) == "10 and 10½ | 11½ and 12 | 9½ and 10 | 10½ and 11 | 11 and 11½"
+  expect column(tab, 7) == "0.34 | 0.34 | 0.34 | 0.34 | 0.34"
+  expect totals(tab) == "0 of 5 | 1.70 glimmers"
+
+  tab.click("Another day")
+  expect words(tab, "#customer :is(h2, b)") == "Customer 1 of 5 Mabel | 2 | 0.00 glimmers"
+  expect words(tab, "#wall .total b") == "1.70" and tab.count(css("#day-book, #receipt")) == 0
+  tab.click("Close the shop")
+  expect words(tab, ".medal") == "1 | 2 | 3 | 4 | 5"
+}
+
+test "a day in the dark fits everybody (case 6)" {
+  set_time_limit(120s)
+  tab = open_day()
+  serve(tab, [20, 24, 19, 21, 23], turn => if turn < 2 { tab.click("Press with your thumb") })
+
+  // A press after the sale isn't marked.
+  tab.click("Press with your thumb")
+  expect column(tab, 1) == "Mabel thumbed | Ruth thumbed | Ida | Pearl | June"
+  expect column(tab, 4) == "14.0 mm | 18.0 mm | 14.0 mm | 13.0 mm | 17.0 mm"
+  expect totals(tab) == "5 of 5 | 0.00 glimmers"
+
+  tab.type("Tube position", "70")
+  tab.type("Tube depth", "160")
+  tab.click("Switch the beam on")
+  tab.click("Another day")
+  expect words(tab, "#thumbs-left b") == "2" and tab.is_focused(css("#customer h2"))
+  expect words(tab, "#controls .slider b") == "9½ · 182 mm | 150 mm | 240 mm"
+  expect tab.is_visible("Switch the beam on") and tab.is_visible("Press with your thumb")
+}
+
+test "the total is summed before it's rounded, and takes in looks after the last sale" {
+  set_time_limit(120s)
+  tab = open_day()
+
+  // That's one pulse each, of 78 sparks.
+  tab.type("Tube depth", "160")
+  serve(tab, [19, 19, 19, 19, 19], _ => tab.click("Switch the beam on"))
+  expect column(tab, 7) == "0.07 | 0.07 | 0.07 | 0.07 | 0.07"
+  expect totals(tab) == "1 of 5 | 0.39 glimmers" and words(tab, "#wall .total b") == "0.39"
+
+  tab.type("Shoe size", "22")
+  look(tab)
+  expect column(tab, 7) == "0.07 | 0.07 | 0.07 | 0.07 | 0.85"
+  expect totals(tab) == "1 of 5 | 1.17 glimmers" and words(tab, "#wall .total b") == "1.17"
+}
+
+fn soles_of_day(tab: BrowserTab) -> List<Text> {
+  var soles = List<Text>()
+  serve(tab, [19, 19, 19, 19, 19], _ => soles.push(words(tab, ".locked p:first-child b")))
+  soles
+}
+
+test "only the first day after a load has the same five" {
+  set_time_limit(120s)
+  tab = open_day()
+  first = soles_of_day(tab)
+  expect first == ["6 mm", "8 mm", "20 mm", "14 mm", "10 mm"]
+  tab.click("Another day")
+  second = soles_of_day(tab)
+  tab.click("Close the shop")
+  tab.click("Open the shop")
+  third = soles_of_day(tab)
+  expect second != first and third != first and third != second
+  tab.reload()
+  tab.click("Open the shop")
+  expect soles_of_day(tab) == first
+}
