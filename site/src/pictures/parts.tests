@@ -5,8 +5,8 @@ import ../helpers { drawn, stripe }
 import ../rules/space { Point }
 import ./shapes { Disc, Spot }
 import ./tracing {
-  center_of, ends_of, enlargement, level_end_of, miss, open_set_to, path_of, rounding, setups,
-  true_shadow,
+  center_of, ends_of, enlargement, level_end_of, miss, open_set_to, path_of, rounding,
+  traced_setups, true_shadow,
 }
 
 with test_tabs
@@ -26,7 +26,7 @@ fn end_of(tab: BrowserTab, picture: Str, bone: Bone, is_front: Bool) -> Disc {
 
 test "even in mid-wiggle, every bone on the screen is the shadow of the one in the other pictures" {
   set_time_limit(120s)
-  setup = setups[each(0..setups.size)]
+  setup = traced_setups[each(0..traced_setups.size)]
   tab = open_set_to(setup)
   for bone in foot.pose(setup, none).bones {
     for is_front in [false, true] {
@@ -44,7 +44,7 @@ test "even in mid-wiggle, every bone on the screen is the shadow of the one in t
 
 test "every bone and toe is drawn where the posed foot has it" {
   set_time_limit(120s)
-  setup = setups[each(0..setups.size)]
+  setup = traced_setups[each(0..traced_setups.size)]
   tab = open_set_to(setup)
   tab.click("Wiggle")
   still = foot.pose(setup, none)
@@ -78,7 +78,7 @@ test "every bone and toe is drawn where the posed foot has it" {
 
 test "every nail, and the edges of the shoe and the foot, are drawn true and cast true shadows" {
   set_time_limit(120s)
-  setup = setups[each(0..setups.size)]
+  setup = traced_setups[each(0..traced_setups.size)]
   tab = open_set_to(setup)
   nails = shoe.nails(setup)
   for i, nail in nails {
@@ -106,7 +106,8 @@ test "every nail, and the edges of the shoe and the foot, are drawn true and cas
 }
 
 test "each picture marks the gap that it prints, and the tube where it is" {
-  setup = setups[each(0..setups.size)]
+  set_time_limit(120s)
+  setup = traced_setups[each(0..traced_setups.size)]
   tab = open_set_to(setup)
   [bone, focus, nail] = path_of(tab, "#cutaway .wedge") else panic("a wedge has three points")
   expect focus == Spot { x: F64(setup.tube.along), y: F64(setup.tube.depth) }

@@ -3,7 +3,8 @@ import ../helpers { drawn, open_lit_shop, open_shop, rig, words }
 import ../rules/foot
 import ./shapes { Spot }
 import ./tracing {
-  center_of, ends_of, enlargement, miss, open_set_to, path_of, rounding, setups, true_shadow,
+  center_of, ends_of, enlargement, miss, open_set_to, path_of, rounding, setups, traced_setups,
+  true_shadow,
 }
 
 with test_tabs
@@ -47,7 +48,7 @@ test "a bone has no ray until the beam is on" {
 
 test "every bone's ray runs from the tube, past that bone, to its shadow, in every picture" {
   set_time_limit(120s)
-  setup = setups[each(0..setups.size)]
+  setup = traced_setups[each(0..traced_setups.size)]
   tube = setup.tube
   tab = open_set_to(setup)
   for bone in foot.pose(setup, none).bones {

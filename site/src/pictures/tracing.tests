@@ -2,7 +2,8 @@
 // millimeters, and shares no arithmetic with the page.
 import random
 import test_tabs { BrowserTab, wait }
-import ../helpers { drawn, open_lit_shop }
+import ../helpers { drawn, open_day, open_lit_shop, sell_and_move_on }
+import ../rules/customer { first_customers }
 import ../rules/optics { Tube }
 import ../rules/setup { Setup }
 import ./shapes { Disc, Spot }
@@ -14,7 +15,18 @@ pub const setups = [
   Setup { size: 21, sole: 13, tube: Tube { along: 137, depth: 203 }, curl: 35 },
 ]
 
-// Those, the two with the least and the most apparent gap, and some more at random.
+// The first day's five.
+const customer_setups = [
+  Setup { foot: 172, size: 18, sole: 6, tube: Tube { along: 150, depth: 240 }, curl: 0 },
+  Setup { foot: 184, size: 17, sole: 8, tube: Tube { along: 70, depth: 160 }, curl: 40 },
+  Setup { foot: 168, size: 25, sole: 20, tube: Tube { along: 70, depth: 160 }, curl: 0 },
+  Setup { foot: 177, size: 22, sole: 14, tube: Tube { along: 260, depth: 280 }, curl: 60 },
+  Setup { foot: 181, size: 20, sole: 10, tube: Tube { along: 137, depth: 203 }, curl: 20 },
+]
+
+pub const traced_setups: List<Setup> = setups[..] + customer_setups[..]
+
+// The usual child's three, the two with the least and the most apparent gap, and some more at random.
 pub fn drawn_setups(count: Int) -> List<Setup> {
   var dice = random.new(1927)
   var all: List<Setup> = [
@@ -40,17 +52,29 @@ pub const rounding = 0.0501
 
 pub fn set_to(tab: BrowserTab, setup: Setup) {
   tab.type("Shoe size", "{setup.size}")
-  tab.type("Sole thickness", "{setup.sole}")
   tab.type("Tube position", "{setup.tube.along}")
   tab.type("Tube depth", "{setup.tube.depth}")
-  tab.type("Toe curl", "{setup.curl}")
+  if setup.foot == 180 {
+    tab.type("Sole thickness", "{setup.sole}")
+    tab.type("Toe curl", "{setup.curl}")
+  }
 }
 
 // The toes are left in the middle of a wiggle.
 pub fn open_set_to(setup: Setup) -> BrowserTab {
-  tab = open_lit_shop()
+  tab = if setup.foot == 180 { open_lit_shop() } else { open_on_customer(setup) }
   set_to(tab, setup)
   wait(400ms)
+  tab
+}
+
+// She's been sold a pair, so that every picture shows her foot.
+fn open_on_customer(setup: Setup) -> BrowserTab {
+  turn = first_customers.find_where(her => her.foot == setup.foot) else panic("no such customer")
+  tab = open_day()
+  for _ in 0..turn { sell_and_move_on(tab) }
+  tab.click("Sell this pair")
+  tab.click("Switch the beam on")
   tab
 }
 
