@@ -80,7 +80,7 @@ view Verdicts() {
       <Judgment whose="Clerk says" verdict={fit.screen_verdict(fitting.current)}/>
     }
     if clerking.is_covered {
-      <p><b>"Her dose"</b><span>"{glimmers_text(clerking.dose)} glimmers"</span></p>
+      <p><b>"Her dose"</b><span class="dose">"{glimmers_text(clerking.dose)} glimmers"</span></p>
     } else {
       <Judgment whose="True fit" verdict={fit.true_verdict(fitting.current)}/>
     }
