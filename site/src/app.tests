@@ -1,5 +1,7 @@
 import test_tabs { TabStorageArea, css, open_blank_tab, wait }
-import ./helpers { drawn, expect_in_view, open_shop, rig, stripe, words }
+import ./helpers {
+  drawn, expect_in_view, open_day, open_shop, rig, sell_and_move_on, stripe, words,
+}
 
 with test_tabs
 
@@ -82,6 +84,22 @@ test "so does that of any wide window that's 720 px high or more" {
       expect_in_view(tab, first_screen.join(", "), width, height)
     }
   }
+}
+
+test "before a sale, a laptop's first screen still has the pictures, the sliders and the tools" {
+  set_time_limit(120s)
+  tab = open_day()
+  for (width, height) in [(1000, 720), (1280, 720), (1366, 768), (1920, 1080)] {
+    tab.resize(width, height)
+    expect_in_view(tab, first_screen.join(", "), width, height)
+  }
+}
+
+test "random use breaks nothing in a day, even at its end" {
+  set_time_limit(120s)
+  tab = open_day()
+  for _ in 0..each(0, 4) { sell_and_move_on(tab) }
+  tab.run_random_steps(25)
 }
 
 test "random use breaks nothing" {

@@ -1,4 +1,4 @@
-.counter { display: grid; grid-column: 1 / -1; grid-template-columns: minmax(0, 1fr) auto; gap: 12px }
+.counter { display: grid; grid-column: 1 / -1; grid-template-columns: minmax(0, 1fr) auto; gap: 12px; scroll-margin: 8px }
 
 #door {
   height: auto;

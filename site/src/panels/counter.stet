@@ -11,7 +11,7 @@ pub view Counter() {
     if clerking.today is some(day) { <Serving day={day}/> } else { <Challenges/> }
     <button
       id="door"
-      on.click={if clerking.is_open { clerking.close() } else { clerking.start_day() }}
+      on.click={if clerking.is_open { clerking.close() } else { start_day() }}
     >
       <Icon name={icons.store}/>
       if clerking.is_open { "Close the shop" } else { "Open the shop" }
@@ -19,8 +19,18 @@ pub view Counter() {
   </div>
 }
 
-// Whatever called her in is gone or far down the page, so the focus and the view come to her.
-pub fn greet() {
+pub fn start_day() {
+  clerking.start_day()
+  greet()
+}
+
+pub fn next_customer() {
+  clerking.next_customer()
+  greet()
+}
+
+// The page has changed around the button that called her in, so the focus and the view go to her.
+fn greet() {
   Window.focus("customer-name")
   Window.scroll_into_view("counter")
 }

@@ -8,7 +8,6 @@ import ../rules/exposure { glimmers_text }
 import ../rules/fit { Verdict }
 import ../rules/setup { size_text }
 import ../rules/space { length_text }
-import ../state/clerking
 import ../state/metering
 import ./counter
 import ./receipt { perfect_sizes_text }
@@ -59,13 +58,7 @@ pub view DayBook(day: Day) {
         <b>"{@entries.count(row => row.verdict == :perfect)} of {customers_per_day}"</b>
       </p>
       <p>"Total dose: "<b>"{glimmers_text(@doses.sum())} glimmers"</b></p>
-      <button
-        class="primary"
-        on.click={
-          clerking.start_day()
-          counter.greet()
-        }
-      >
+      <button class="primary" on.click={counter.start_day()}>
         <Icon name={icons.sunrise}/>"Another day"
       </button>
     </div>

@@ -30,13 +30,7 @@ pub view Receipt(day: Day) {
       <Line name="Her dose">"{glimmers_text(clerking.dose)} glimmers"</Line>
     </dl>
     if not day.is_over() {
-      <button
-        class="primary"
-        on.click={
-          clerking.next_customer()
-          counter.greet()
-        }
-      >
+      <button class="primary" on.click={counter.next_customer()}>
         "Next customer"<Icon name={icons.arrow_right}/>
       </button>
     }

@@ -1,5 +1,5 @@
 import test_tabs { BrowserTab, css, wait }
-import ../helpers { look, open_day, sell_and_move_on, words }
+import ../helpers { expect_in_view, look, open_day, open_shop, sell_and_move_on, words }
 
 with test_tabs
 
@@ -53,4 +53,41 @@ test "a pair can be sold without a look, and nobody follows the fifth customer" 
   expect words(tab, "#receipt h2") == "June’s receipt"
   expect receipt(tab) == "10 | 17.4 mm | 5.0 mm | Pinching | 11 and 11½ | 0.00 glimmers"
   expect not tab.is_visible("Next customer")
+}
+
+// On a phone the tray of controls lies over the page.
+fn expect_in_sight(tab: BrowserTab, selector: Str, width: Int, height: Int) {
+  expect_in_view(tab, selector, width, height)
+  expect not tab.bounding_box(css(selector)).overlaps(tab.bounding_box(css("#controls")))
+}
+
+test "from anywhere on the page, a sale is made beside the sliders and its receipt comes into view" {
+  set_time_limit(120s)
+  (width, height) = each((1366, 768), (1000, 720), (768, 1024), (390, 750), (360, 640), (320, 568))
+  tab = open_shop()
+  tab.resize(width, height)
+  expect_in_sight(tab, "#door", width, height)
+  tab.click("Wiggle")
+  tab.click("Open the shop")
+  for turn, top in [0.0, 10_000.0, 400.0, 1200.0, 10_000.0] {
+    if turn > 0 { tab.click("Next customer") }
+    expect_in_sight(tab, "#customer", width, height)
+    tab.type("Shoe size", "17")
+    tab.scroll_by(css("h1"), 0.0, -10_000.0)
+    tab.scroll_by(css("h1"), 0.0, top)
+    expect_in_view(tab, "#controls :is(input, #sell)", width, height)
+
+    // A click would scroll the page first, as a finger doesn't.
+    tab.fire_event("Sell this pair", "click")
+    wait(1s)
+    expect_in_sight(tab, "#receipt", width, height)
+    expect_in_view(tab, "#controls input", width, height)
+    expect width >= 1000 or tab.bounding_box(css("#controls")).height < 170.0
+    expect not tab.overflows_horizontally(
+      css("html, #controls, #controls :is(.name, p, button), #customer, #receipt div")
+    )
+  }
+
+  expect_in_sight(tab, "#day-book h2", width, height)
+  expect not tab.overflows_horizontally(css("#day-book, #day-book div"))
 }
