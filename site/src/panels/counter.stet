@@ -9,10 +9,7 @@ import ./challenges { Challenges }
 pub view Counter() {
   <div class="counter" id="counter">
     if clerking.today is some(day) { <Serving day={day}/> } else { <Challenges/> }
-    <button
-      id="door"
-      on.click={if clerking.is_open { clerking.close() } else { start_day() }}
-    >
+    <button id="door" on.click={if clerking.is_open { clerking.close() } else { start_day() }}>
       <Icon name={icons.store}/>
       if clerking.is_open { "Close the shop" } else { "Open the shop" }
     </button>

@@ -26,7 +26,8 @@ const customer_setups = [
 
 pub const traced_setups: List<Setup> = setups[..] + customer_setups[..]
 
-// The usual child's three, the two with the least and the most apparent gap, and some more at random.
+// The usual child's three, the two with the least and the most apparent gap, and some more at
+// random.
 pub fn drawn_setups(count: Int) -> List<Setup> {
   var dice = random.new(1927)
   var all: List<Setup> = [

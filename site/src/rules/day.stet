@@ -1,11 +1,10 @@
 // A day in the shop. Here `own_sparks` is all that this tab has put on the wall so far, and a dose
 // is how far that rose during one visit.
-import ./customer { Customers, Girl, customers_per_day }
+import ./customer { Customer, Customers, Girl, customers_per_day }
 import ./optics { Tube }
 import ./setup { HalfSizes, Setup }
 
-pub const thumbs_per_day = 2
-
+const thumbs_per_day = 2
 const arrival_size = 19
 const opening_tube = Tube { along: 150, depth: 240 }
 
@@ -40,6 +39,12 @@ pub type Day {
   // Every spark of the day went to just one customer.
   claim @past_doses.size == @turn and @past_doses.sum() == @arrived_at - @opened_at
   claim every method { @opened_at == old @opened_at }
+
+  // What she was sold was fitted to her own foot.
+  claim every i, sale in @sales {
+    @customers[i]
+      == Customer { foot: sale.setup.foot, sole: sale.setup.sole, curl: sale.setup.curl }
+  }
 
   // The thumb is never down on a closed shoe without being counted, and only two ever are.
   claim if @thumb == :down and @sales.size == @turn { @thumbed.has(@turn) }

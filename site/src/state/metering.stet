@@ -25,11 +25,15 @@ pub fn pulse(beam: Beam) {
     @only_meter.reading.sparks == min(old @only_meter.reading.sparks + price, most_sparks)
   }
 
+  claim @only_meter.own - old @only_meter.own
+    == @only_meter.reading.sparks - old @only_meter.reading.sparks
+
   @only_meter.pulse(beam, fitting.current.tube.depth)
 }
 
 pub fn catch_up(count: Exposure) {
   claim @only_meter.reading.sparks == max(old @only_meter.reading.sparks, count.sparks)
+  claim @only_meter.own == old @only_meter.own
 
   @only_meter.catch_up(count)
 }
