@@ -1,5 +1,6 @@
+import random
 import test_tabs { BrowserTab, css, wait }
-import ../helpers { look, open_day, sell_and_move_on, words }
+import ../helpers { look, open_day, open_shop, sell_and_move_on, words }
 
 with test_tabs
 
@@ -97,4 +98,43 @@ test "only the first day after a load has the same five" {
   tab.reload()
   tab.click("Open the shop")
   expect soles_of_day(tab) == first
+}
+
+fn glimmers(sparks: Int) -> Text { "{sparks / 1000}.{(sparks % 1000 / 10).zero_pad(2)}" }
+
+// Takes a look at a random depth, which ends with `stop`, and gives what it should cost.
+fn look_at_random(tab: BrowserTab, edit dice: random.Rng, stop: fn()) -> Int {
+  (depth, pulses) = (160 + dice.below(121), 1 + dice.below(6))
+  tab.type("Tube depth", "{depth}")
+  tab.click("Switch the beam on")
+  wait(100ms * pulses - 50ms)
+  stop()
+  wait(300ms)
+  pulses * (2_000_000 / (depth * depth))
+}
+
+test "two days' doses and the wall agree with a plain model, while another tab looks too" {
+  set_time_limit(120s)
+  var dice = random.new(each(1, 2, 3))
+  (tab, other) = (open_shop(), open_shop())
+  var wall = look_at_random(tab, edit dice, () => tab.click("Open the shop"))
+  for _ in 0..2 {
+    var doses = List<Int>()
+    for turn in 0..5 {
+      var dose = look_at_random(tab, edit dice, () => tab.click("Sell this pair"))
+      wall += look_at_random(other, edit dice, () => other.click("Switch the beam off"))
+      dose += look_at_random(
+        tab,
+        edit dice,
+        () => tab.click(if turn < 4 { "Next customer" } else { "Switch the beam off" }),
+      )
+      doses.push(dose)
+      wall += dose
+    }
+
+    expect column(tab, 7) == doses.map(glimmers).join(" | ")
+    expect totals(tab).ends_with("| {glimmers(doses.sum())} glimmers")
+    expect tab.stored(:local, "exposure") == "\{\"sparks\":{wall}\}"
+    wall += look_at_random(tab, edit dice, () => tab.click("Another day"))
+  }
 }
