@@ -1,11 +1,13 @@
 import test_tabs { BrowserTab, css, open_tab, wait }
 
 // The toes wiggle at every frame, so a low frame rate keeps the tests quick.
-pub fn open_shop() -> BrowserTab {
-  tab = open_tab("/")
+pub fn open_at(address: Str) -> BrowserTab {
+  tab = open_tab(address)
   tab.set_frame_rate(5)
   tab
 }
+
+pub fn open_shop() -> BrowserTab { open_at("/") }
 
 // The worked example of rules/fit.tests, in which 2 mm of room looks like 25.7.
 pub fn rig(tab: BrowserTab) {

@@ -1,11 +1,12 @@
 // The one setup, and the one foot, that the whole page draws.
 import ../rules/foot { pose }
+import ../rules/link { read_link }
 import ../rules/optics { Tube }
 import ../rules/setup { Curl, HalfSizes, Setup, Sole }
 import ./clerking
 
 // The usual child waits, just as she was left, while the shop is open.
-var usual = Setup {}
+var usual = read_link(Window.address())
 var is_usual_thumb_down = false
 
 pub var is_wiggling = not Window.matches_media("(prefers-reduced-motion: reduce)")
