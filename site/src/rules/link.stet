@@ -26,6 +26,12 @@ fn Setting.find(self, query: Str) -> Int? {
   none
 }
 
+// This has only a query, so it keeps the page's path.
+pub fn link_to(setup: Setup) -> Href {
+  (size, tube) = (Setting.size.text(setup.size), setup.tube)
+  "?size={size}&sole={setup.sole}&tube={tube.along}&depth={tube.depth}&curl={setup.curl}"
+}
+
 pub fn read_link(address: Str) -> Setup {
   query = address.cut('#').0.cut('?').1 else ""
   usual = Setup {}

@@ -23,3 +23,7 @@ test "only a whole name in the query counts" {
 }
 
 expect read_link("/?size=10%2E5") == Setup { size: 21 }
+
+test "an address that the page wrote opens with the same settings" (setup: Setup) {
+  expect read_link("/{link_to(setup)}") == Setup { ..setup, foot: 180 }
+}

@@ -1,12 +1,14 @@
 // The one setup, and the one foot, that the whole page draws.
+import router
 import ../rules/foot { pose }
-import ../rules/link { read_link }
+import ../rules/link { link_to, read_link }
 import ../rules/optics { Tube }
 import ../rules/setup { Curl, HalfSizes, Setup, Sole }
 import ./clerking
 
-// The usual child waits, just as she was left, while the shop is open.
-var usual = read_link(Window.address())
+// The usual child's settings are kept in the address. She waits there, just as she was left, while
+// the shop is open.
+live usual = read_link(router.url)
 var is_usual_thumb_down = false
 
 pub var is_wiggling = not Window.matches_media("(prefers-reduced-motion: reduce)")
@@ -22,18 +24,23 @@ pub live is_thumb_down = if clerking.today is some(day) {
 
 pub live posed = pose(@current, if @is_wiggling { @wiggle } else { none })
 
+// Until a setting changes, the address stays as it was opened.
+fn set_usual(setup: Setup) {
+  if setup != @usual { router.replace(link_to(setup)) }
+}
+
 pub fn try_on(size: HalfSizes) {
-  if clerking.is_open { clerking.try_on(size) } else { @usual.size = size }
+  if clerking.is_open { clerking.try_on(size) } else { set_usual(Setup { ..@usual, size }) }
 }
 
 pub fn move_tube(tube: Tube) {
-  if clerking.is_open { clerking.move_tube(tube) } else { @usual.tube = tube }
+  if clerking.is_open { clerking.move_tube(tube) } else { set_usual(Setup { ..@usual, tube }) }
 }
 
 // A customer's sole and curl are her own, so these two are for the usual child.
-pub fn set_sole(sole: Sole) { @usual.sole = sole }
+pub fn set_sole(sole: Sole) { set_usual(Setup { ..@usual, sole }) }
 
-pub fn set_curl(curl: Curl) { @usual.curl = curl }
+pub fn set_curl(curl: Curl) { set_usual(Setup { ..@usual, curl }) }
 
 pub fn set_wiggling(is_on: Bool) { @is_wiggling = is_on }
 
