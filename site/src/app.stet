@@ -1,3 +1,5 @@
+import page { Nav }
+import router
 import ./panels/beam_button
 import ./panels/challenges
 import ./panels/controls { Controls }
@@ -12,9 +14,11 @@ import ./pictures/cutaway { Cutaway }
 import ./pictures/outline { Outline }
 import ./pictures/screen { Screen }
 import ./rules/exposure { Exposure }
+import ./rules/link
 import ./rules/meter { Meter }
 import ./rules/progress { Progress }
 import ./state/clerking
+import ./state/fitting
 import ./state/machine
 import ./state/metering
 import ./state/stars
@@ -44,6 +48,11 @@ claim never uses stars.give except [challenges.award]
 claim never uses Storage.set except [machine.save, stars.save]
 claim never uses machine.save except [machine.reconcile_with]
 claim before machine.save(_, count) { count == metering.spent() }
+
+// The page changes its address only to a link that it made, and never adds a step for Back.
+claim never uses Nav except [Nav.replace]
+claim never uses router.step
+claim before Nav.replace(to) { link.link_to returned to }
 
 fn reconcile() {
   machine.reconcile()

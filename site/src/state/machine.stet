@@ -3,6 +3,7 @@ import json
 import page { StorageArea }
 import storage
 import ../rules/exposure { Beam, Exposure, pulses_per_second }
+import ./fitting
 import ./metering
 
 const storage_key = "exposure"
@@ -86,7 +87,10 @@ fn save(area: StorageArea, count: Exposure) {
 action fire_pulses() {
   skip if running
 
-  claim before metering.pulse(state) { last beam returned state }
+  claim before metering.pulse(state, _) { last beam returned state }
+  claim before metering.pulse(_, depth) {
+    last fitting.current returned setup and setup.tube.depth == depth
+  }
 
   var due = Clock.monotonic()
   loop {
@@ -94,7 +98,7 @@ action fire_pulses() {
     if now - due > most_lateness { due = now }
     reconcile()
     while due <= now {
-      metering.pulse(beam())
+      metering.pulse(beam(), fitting.current.tube.depth)
       due += 1s / pulses_per_second
     }
 

@@ -1,7 +1,7 @@
 // The count on the wall. Only this file can change it, so keep other code out of here.
 import ../rules/exposure { Beam, Exposure, most_sparks, sparks_per_pulse }
 import ../rules/meter { Meter }
-import ./fitting
+import ../rules/optics { Depth }
 
 var only_meter = Meter()
 
@@ -18,8 +18,8 @@ pub fn own_sparks() -> Size {
   @only_meter.own
 }
 
-pub fn pulse(beam: Beam) {
-  spec price = sparks_per_pulse(fitting.current.tube.depth)
+pub fn pulse(beam: Beam, depth: Depth) {
+  spec price = sparks_per_pulse(depth)
   claim if beam == :off { @only_meter.reading == old @only_meter.reading }
   claim if beam == :on {
     @only_meter.reading.sparks == min(old @only_meter.reading.sparks + price, most_sparks)
@@ -28,7 +28,7 @@ pub fn pulse(beam: Beam) {
   claim @only_meter.own - old @only_meter.own
     == @only_meter.reading.sparks - old @only_meter.reading.sparks
 
-  @only_meter.pulse(beam, fitting.current.tube.depth)
+  @only_meter.pulse(beam, depth)
 }
 
 pub fn catch_up(count: Exposure) {
