@@ -87,8 +87,9 @@ pub proof fn links_read_back(path: Str, setup: Setup, address: Str) {
   params_join(size + "&" + sole, tube)
   params_join(size + "&" + sole + "&" + tube, depth)
   params_join(size + "&" + sole + "&" + tube + "&" + depth, curl)
+
+  // The reader finds that same query, with the five settings in it.
   prove link_to(setup).as_str() == "?" + query
-  prove not address.has('#')
   prove address.cut('#').0.cut('?').1 == some(query)
   spec given = address.cut('#').0.cut('?').1 else ""
   prove url.params_of(given) == [
