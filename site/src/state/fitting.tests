@@ -1,6 +1,6 @@
 // The settings in the address.
-import test_tabs { BrowserTab, css, open_blank_tab, role, wait }
-import ../helpers { open_at, open_shop, rig, sell_and_move_on, words }
+import test_tabs { BrowserTab, css, role, wait }
+import ../helpers { open_at, open_shop, rig, words }
 
 with test_tabs
 
@@ -100,7 +100,9 @@ test "a change doesn't scroll, move the focus or add a step for Back (case 6)" {
   tab.pointer_up()
   expect address_soon(tab) == "/?size=11&sole=6&tube=100&depth=200&curl=0"
   tab.back()
-  expect tab.address() == "/?sole=9"
+  expect tab.address() == "/?sole=9" and sliders(tab) == "19 9 150 240 0"
+  tab.forward()
+  expect sliders(tab) == "22 6 100 200 0"
 }
 
 test "each tab has its own address and settings (case 7)" {

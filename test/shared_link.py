@@ -1,0 +1,71 @@
+#!/usr/bin/env python3
+"""No address breaks the page, and a drag doesn't run into the browser's limit on changing one."""
+import tempfile
+
+from chromium import Chromium, becomes_true, serve_site
+
+SLIDERS = """[...document.querySelectorAll("#controls input")].map(it => it.value).join(" ")"""
+
+SET = """(label, value) => {
+    const field = document.querySelector(`[aria-label="${label}"]`)
+    field.value = value
+    field.dispatchEvent(new Event("input", { bubbles: true }))
+}"""
+
+# Chromium ignores all but 200 changes of address in ten seconds. This moves the tube to 570 places
+# in turn, and gives the moves that the address hadn't reached a second later.
+DRAG = """(async set => {
+    const wait = time => new Promise(done => setTimeout(done, time))
+    const reached = () => {
+        const query = new URLSearchParams(location.search)
+        return (query.get("depth") - 160) * 190 + (query.get("tube") - 70)
+    }
+
+    const late = []
+    for (let move = 0; move < 570; move++) {
+        set("Tube position", 70 + move % 190)
+        set("Tube depth", 160 + Math.floor(move / 190))
+        wait(1000).then(() => reached() >= move || late.push(move))
+        await wait(10)
+    }
+    await wait(1000)
+    return late.join(" ")
+})"""
+
+# Each has a sole of 9, and nothing else that counts. The last is nearly as long as Chromium allows.
+mangled = [
+    ("index.html", "?sole=9"),
+    ("/", "?sole=9"),
+    ("", "?sole=9&curl=%#%"),
+    ("", "?%FF=%00%ED%A0%80&sole=9&size=%E0%A4%A"),
+    ("", "?__proto__=1&sole=9&tube=\\<script>\"'`"),
+    ("", "?" + "a&" * 20_000 + "sole=9&depth=" + "9" * 20_000),
+    ("", "?sole=9#" + "&curl=9" * 280_000),
+]
+
+address = serve_site()
+with tempfile.TemporaryDirectory(ignore_cleanup_errors=True) as profile:
+    with Chromium(profile) as browser:
+
+        def visit(link):
+            browser.call("Page.navigate", url="about:blank")
+            assert becomes_true(lambda: not browser.text("#beam"))
+            browser.call("Page.navigate", url=link)
+            assert becomes_true(lambda: browser.text("#beam")), f"{link[:80]} didn't open"
+
+        browser.open(address)
+        for path, rest in mangled:
+            visit(address + path + rest)
+            assert browser.run(SLIDERS) == "19 9 150 240 0", rest[:80]
+            browser.run(f"({SET})('Toe curl', 5)")
+            written = f"{address}{path}?size=9.5&sole=9&tube=150&depth=240&curl=5"
+            assert becomes_true(lambda: browser.run("location.href") == written), rest[:80]
+
+        visit(address)
+        browser.click("#tools [role=switch]")
+        late = browser.run(f"{DRAG}({SET})")
+        assert late == "", f"the address was over a second behind moves {late}"
+        assert browser.run("location.search") == "?size=9.5&sole=6&tube=259&depth=162&curl=0"
+
+        # One press of Back leaves the page.
+        assert browser.call("Page.getNavigationHistory")["entries"][-2]["url"] == "about:blank"
