@@ -41,6 +41,58 @@ pub fn expect_in_view(tab: BrowserTab, selector: Str, width: Int, height: Int) {
   }
 }
 
+// On a phone the tray of controls lies over the page.
+pub fn expect_in_sight(tab: BrowserTab, selector: Str, width: Int, height: Int) {
+  expect_in_view(tab, selector, width, height)
+  expect not tab.bounding_box(css(selector)).overlaps(tab.bounding_box(css("#controls")))
+}
+
+// The toes are stilled, since drawing them would take most of a long test's time.
+pub fn open_window(width: Int, height: Int) -> BrowserTab {
+  tab = open_shop()
+  tab.click("Wiggle")
+  tab.resize(width, height)
+  scroll_to(tab, 0.0)
+  tab
+}
+
+pub fn scrolled(tab: BrowserTab) -> F64 { -tab.bounding_box(css("html")).y }
+
+pub fn scroll_to(tab: BrowserTab, top: F64) {
+  tab.scroll_by(css("h1"), 0.0, -10_000.0)
+  tab.scroll_by(css("h1"), 0.0, top)
+}
+
+// Scrolls until a part's lower edge is this far down the window.
+pub fn scroll_until(tab: BrowserTab, selector: Str, bottom: F64) {
+  box = tab.bounding_box(css(selector))
+  scroll_to(tab, (scrolled(tab) + box.y + box.height - bottom).ceil())
+}
+
+pub type Pointer = mouse | finger
+
+pub fn middle_of(tab: BrowserTab, target: Str) -> (F64, F64) {
+  box = tab.bounding_box(target)
+  (box.x + box.width / 2.0, box.y + box.height / 2.0)
+}
+
+// Presses whatever is at a place in the window. `click` and `tap` may scroll the page first.
+pub fn press_at(tab: BrowserTab, place: (F64, F64), pointer: Pointer) {
+  (x, y) = (place.0, place.1 + scrolled(tab))
+  if pointer == :mouse {
+    tab.point_at(css("html"), x, y)
+    tab.pointer_down()
+    tab.pointer_up()
+  } else {
+    tab.finger_down(css("html"), x, y)
+    tab.finger_up()
+  }
+}
+
+pub fn press_in_place(tab: BrowserTab, target: Str, pointer: Pointer) {
+  press_at(tab, middle_of(tab, target), pointer)
+}
+
 pub fn open_day() -> BrowserTab {
   tab = open_shop()
   tab.click("Open the shop")

@@ -1,5 +1,5 @@
 import test_tabs { BrowserTab, css, wait }
-import ../helpers { expect_in_view, open_lit_shop, words }
+import ../helpers { expect_in_view, open_lit_shop, scroll_to, words }
 import ../pictures/tracing { drawn_setups, set_to }
 
 with test_tabs
@@ -7,11 +7,6 @@ with test_tabs
 const tray = "#controls :is(input, .verdict)"
 
 fn verdicts(tab: BrowserTab) -> Text { words(tab, "#controls .verdicts p > *") }
-
-fn scroll_to(tab: BrowserTab, top: F64) {
-  tab.scroll_by(css("h1"), 0.0, -10_000.0)
-  tab.scroll_by(css("h1"), 0.0, top)
-}
 
 test "a phone shows both verdicts with the sliders, and has room for the cutaway too" {
   set_time_limit(120s)

@@ -1,5 +1,7 @@
 import test_tabs { BrowserTab, css, wait }
-import ../helpers { expect_in_view, look, open_day, open_shop, sell_and_move_on, words }
+import ../helpers {
+  expect_in_sight, expect_in_view, look, open_day, open_shop, scroll_to, sell_and_move_on, words,
+}
 
 with test_tabs
 
@@ -55,12 +57,6 @@ test "a pair can be sold without a look, and nobody follows the fifth customer" 
   expect not tab.is_visible("Next customer")
 }
 
-// On a phone the tray of controls lies over the page.
-fn expect_in_sight(tab: BrowserTab, selector: Str, width: Int, height: Int) {
-  expect_in_view(tab, selector, width, height)
-  expect not tab.bounding_box(css(selector)).overlaps(tab.bounding_box(css("#controls")))
-}
-
 test "from anywhere on the page, a sale is made beside the sliders and its receipt comes into view" {
   set_time_limit(120s)
   (width, height) = each((1366, 768), (1000, 720), (768, 1024), (390, 750), (360, 640), (320, 568))
@@ -73,8 +69,7 @@ test "from anywhere on the page, a sale is made beside the sliders and its recei
     if turn > 0 { tab.click("Next customer") }
     expect_in_sight(tab, "#customer", width, height)
     tab.type("Shoe size", "17")
-    tab.scroll_by(css("h1"), 0.0, -10_000.0)
-    tab.scroll_by(css("h1"), 0.0, top)
+    scroll_to(tab, top)
     expect_in_view(tab, "#controls :is(input, #sell)", width, height)
 
     // A click would scroll the page first, as a finger doesn't.

@@ -1,5 +1,8 @@
-import test_tabs { css }
-import ../helpers { drawn, open_lit_shop, open_shop, rig, stripe, words }
+import test_tabs { css, wait }
+import ../helpers {
+  Pointer, drawn, expect_in_sight, open_lit_shop, open_shop, open_window, press_in_place, rig,
+  scroll_until, scrolled, stripe, words,
+}
 
 with test_tabs
 
@@ -11,6 +14,31 @@ test "the screen gives nothing away unless the beam is on" {
   expect tab.is_focused("Switch the beam off")
   tab.click("Switch the beam off")
   expect tab.count(css("#screen :is(.bone, .gap, .verdict)")) == 0
+}
+
+test "on a tablet, the screen lights up where it is" {
+  set_time_limit(120s)
+  tab = open_window(768, 1024)
+  for gap in ["10.1 mm", "20.5 mm"] {
+    press_in_place(tab, "Look inside the shoe", :finger)
+    wait(1s)
+    expect scrolled(tab) == 0.0 and tab.is_focused("Switch the beam off")
+    expect_in_sight(tab, "#screen", 768, 1024)
+    expect words(tab, "#screen .gap") == "Looks like {gap}"
+    tab.click(css("#door"))
+  }
+}
+
+test "so it does in a narrow window, and on a phone that's upright or on its side" {
+  set_time_limit(120s)
+  (width, height) = each((960, 1000), (390, 750), (320, 568), (844, 390))
+  tab = open_window(width, height)
+  scroll_until(tab, "#screen", 300.0)
+  top = scrolled(tab)
+  press_in_place(tab, "Look inside the shoe", if width == 960 { :mouse } else { :finger })
+  wait(1s)
+  expect scrolled(tab) == top and tab.is_focused("Switch the beam off")
+  expect_in_sight(tab, "#screen", width, height)
 }
 
 test "the shadows are drawn where the worked example puts them" {
