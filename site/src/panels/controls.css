@@ -53,7 +53,7 @@ section {
     margin-bottom: 3px;
   }
 
-  .verdicts p { display: flex; gap: 6px; align-items: center; font-size: 0.8rem; white-space: nowrap }
+  .verdicts p { display: flex; gap: 6px; align-items: center; height: 1.5em; font-size: 0.8rem; white-space: nowrap }
   .verdicts p:last-child { grid-column: 2 }
   .dose { color: var(--deep-lilac); font-variant-numeric: tabular-nums }
   .verdict { padding: 0 7px; font-size: inherit; line-height: 1.3 }

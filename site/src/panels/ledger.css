@@ -29,6 +29,6 @@ svg { width: 100%; height: 46px }
 
 @media (width < 640px) {
   section { padding: 14px }
-  li { grid-template-columns: minmax(0, 1fr) auto; padding: 6px 0 }
+  li { grid-template-columns: minmax(0, 1fr) 5.4em; padding: 6px 0 }
   svg { grid-area: 2 / 1 / auto / -1; height: 24px }
 }

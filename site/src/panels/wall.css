@@ -31,4 +31,7 @@ section { display: grid; grid-template-columns: minmax(0, 1fr) 216px; overflow: 
 @media (width < 640px) {
   section { grid-template-columns: minmax(0, 1fr) 200px }
   .tiles { grid-template-columns: repeat(20, 1fr); gap: 1px }
+
+  /* If this took a second line, the beam's switch would move the whole page. */
+  .rate { font-size: 0.75rem; white-space: nowrap }
 }

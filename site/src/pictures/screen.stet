@@ -1,4 +1,5 @@
 // The glowing screen, which shows only shadows, and those only while the beam is on.
+import browser
 import icons { Icon }
 import ../panels/beam_button { BeamButton }
 import ../rules/fit
@@ -22,8 +23,7 @@ pub view Screen() {
     </Stage>
     if not machine.is_on {
       <div class="dark-screen">
-        // This button is about to go, so the focus moves to the one that turns the beam off again.
-        <BeamButton class="look" on.click={Window.focus("beam")}>
+        <BeamButton class="look" on.click={focus_switch()}>
           <Icon name={icons.zap}/>"Look inside the shoe"
         </BeamButton>
         <p>"The screen is dark until the beam is on. Every look has a price."</p>
@@ -31,6 +31,10 @@ pub view Screen() {
     }
   </div>
 }
+
+// The screen's button is about to go, so the focus moves to the one that turns the beam off again.
+// `Window.focus` would scroll to that, and away from the screen.
+fn focus_switch() { document.element("button#beam").focus(prevent_scroll: true) }
 
 view Shadows() {
   <clipPath id="glass">
