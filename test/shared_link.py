@@ -61,6 +61,19 @@ with tempfile.TemporaryDirectory(ignore_cleanup_errors=True) as profile:
             written = f"{address}{path}?size=9.5&sole=9&tube=150&depth=240&curl=5"
             assert becomes_true(lambda: browser.run("location.href") == written), rest[:80]
 
+        # That's how a class is sent to a site behind a password.
+        visit(address.replace("//", "//class:pw@") + "?size=11&sole=24&tube=260&depth=160&curl=0")
+        assert browser.text("#outline :is(.verdict, .gap)") == "Perfect fitReally 14.0 mm"
+        browser.click("#beam")
+        assert browser.text("#screen :is(.verdict, .gap)") == "Too snugLooks like 6.6 mm"
+        browser.run(f"({SET})('Sole thickness', 12)")
+        assert browser.text("#controls .name b") == "11 · 194 mm12 mm260 mm160 mm0%"
+        for door in ["Close the shop", "Open the shop"]:
+            browser.click("#door")
+            assert browser.text("#door") == door
+        visit(address.replace("//", "//a@"))
+        assert browser.run(SLIDERS) == "19 6 150 240 0"
+
         visit(address)
         browser.click("#tools [role=switch]")
         late = browser.run(f"{DRAG}({SET})")
