@@ -1,6 +1,7 @@
 #!/usr/bin/env python3
 """No address breaks the page, and a drag doesn't run into the browser's limit on changing one."""
 import tempfile
+from itertools import product
 
 from chromium import Chromium, becomes_true, serve_site
 
@@ -43,6 +44,9 @@ mangled = [
     ("", "?sole=9#" + "&curl=9" * 280_000),
 ]
 
+# Each of those is tried after each of these, which come before the host.
+users = ["", "class:pw@", "a@", ":pw@", "%C3%A9%40:%3A%25@"]
+
 address = serve_site()
 with tempfile.TemporaryDirectory(ignore_cleanup_errors=True) as profile:
     with Chromium(profile) as browser:
@@ -54,12 +58,16 @@ with tempfile.TemporaryDirectory(ignore_cleanup_errors=True) as profile:
             assert becomes_true(lambda: browser.text("#beam")), f"{link[:80]} didn't open"
 
         browser.open(address)
-        for path, rest in mangled:
-            visit(address + path + rest)
+        for user, (path, rest) in product(users, mangled):
+            visit(address.replace("//", f"//{user}") + path + rest)
             assert browser.run(SLIDERS) == "19 9 150 240 0", rest[:80]
             browser.run(f"({SET})('Toe curl', 5)")
             written = f"{address}{path}?size=9.5&sole=9&tube=150&depth=240&curl=5"
             assert becomes_true(lambda: browser.run("location.href") == written), rest[:80]
+
+            # Unlike location.href, this still has the user's name.
+            visit(browser.run("document.URL"))
+            assert browser.run(SLIDERS) == "19 9 150 240 5", rest[:80]
 
         # That's how a class is sent to a site behind a password.
         visit(address.replace("//", "//class:pw@") + "?size=11&sole=24&tube=260&depth=160&curl=0")
