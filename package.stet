@@ -7,4 +7,7 @@ limits site
   // These would let the page click the beam's button for itself.
   nobody may use Window.click_match, Navigation
 
+  // This would get round app.stet's claims about the address.
+  nobody may use Address
+
 ui site/

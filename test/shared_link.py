@@ -82,6 +82,16 @@ with tempfile.TemporaryDirectory(ignore_cleanup_errors=True) as profile:
         visit(address.replace("//", "//a@"))
         assert browser.run(SLIDERS) == "19 6 150 240 0"
 
+        # A typed fragment makes a step for Back, which has the settings that it was left with.
+        # That takes a real key, since a slider that's SET is still being dragged, and holds still.
+        browser.run("location.hash = 'top'")
+        browser.run("document.querySelector('[aria-label=\"Toe curl\"]').focus()")
+        for move in ["rawKeyDown", "keyUp"]:
+            browser.call("Input.dispatchKeyEvent", type=move, key="End", windowsVirtualKeyCode=35)
+        for step, curl in [("back", 0), ("forward", 100)]:
+            browser.run(f"history.{step}()")
+            assert becomes_true(lambda: browser.run(SLIDERS) == f"19 6 150 240 {curl}"), step
+
         visit(address)
         browser.click("#tools [role=switch]")
         late = browser.run(f"{DRAG}({SET})")

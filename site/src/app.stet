@@ -1,5 +1,4 @@
 import page { Nav }
-import router
 import ./panels/beam_button
 import ./panels/challenges
 import ./panels/controls { Controls }
@@ -51,8 +50,6 @@ claim before machine.save(_, count) { count == metering.spent() }
 
 // The page changes its address only to a link that it made, and never adds a step for Back.
 claim never uses Nav except [Nav.replace]
-claim never uses router.step
-claim never uses router.return_to
 claim before Nav.replace(to) { link.link_to returned to }
 
 fn reconcile() {

@@ -1,20 +1,16 @@
 // The one setup, and the one foot, that the whole page draws.
-import router
 import ../rules/foot { pose }
-import ../rules/link { link_to, read_link }
 import ../rules/optics { Tube }
 import ../rules/setup { Curl, HalfSizes, Setup, Sole }
 import ./clerking
+import ./linking { set_usual }
 
-// The usual child's settings are kept in the address. She waits there, just as she was left, while
-// the shop is open.
-live usual = read_link(router.url)
 var is_usual_thumb_down = false
 
 pub var is_wiggling = not Window.matches_media("(prefers-reduced-motion: reduce)")
 var wiggle = 0.0
 
-pub live current = clerking.today?.setup() else @usual
+pub live current = clerking.today?.setup() else linking.usual
 
 pub live is_thumb_down = if clerking.today is some(day) {
   day.thumb == :down
@@ -24,23 +20,22 @@ pub live is_thumb_down = if clerking.today is some(day) {
 
 pub live posed = pose(@current, if @is_wiggling { @wiggle } else { none })
 
-// Until a setting changes, the address stays as it was opened.
-fn set_usual(setup: Setup) {
-  if setup != @usual { router.replace(link_to(setup)) }
-}
-
 pub fn try_on(size: HalfSizes) {
-  if clerking.is_open { clerking.try_on(size) } else { set_usual(Setup { ..@usual, size }) }
+  if clerking.is_open { clerking.try_on(size) } else { set_usual(Setup { ..linking.usual, size }) }
 }
 
 pub fn move_tube(tube: Tube) {
-  if clerking.is_open { clerking.move_tube(tube) } else { set_usual(Setup { ..@usual, tube }) }
+  if clerking.is_open {
+    clerking.move_tube(tube)
+  } else {
+    set_usual(Setup { ..linking.usual, tube })
+  }
 }
 
 // A customer's sole and curl are her own, so these two are for the usual child.
-pub fn set_sole(sole: Sole) { set_usual(Setup { ..@usual, sole }) }
+pub fn set_sole(sole: Sole) { set_usual(Setup { ..linking.usual, sole }) }
 
-pub fn set_curl(curl: Curl) { set_usual(Setup { ..@usual, curl }) }
+pub fn set_curl(curl: Curl) { set_usual(Setup { ..linking.usual, curl }) }
 
 pub fn set_wiggling(is_on: Bool) { @is_wiggling = is_on }
 

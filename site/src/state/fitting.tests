@@ -105,6 +105,18 @@ test "a change doesn't scroll, move the focus or add a step for Back (case 6)" {
   expect sliders(tab) == "22 6 100 200 0"
 }
 
+test "a few quick changes reach the address at once, and the last of very many within a second" {
+  tab = open_shop()
+  for along in 71..=260 {
+    tab.type("Tube position", "{along}")
+    expect along > 100 or tab.address() == "/?size=9.5&sole=6&tube={along}&depth=240&curl=0"
+  }
+
+  expect readings(tab) == "9½ · 182 mm | 6 mm | 260 mm | 240 mm | 0%"
+  tab.click("Open the shop")
+  expect address_soon(tab) == "/?size=9.5&sole=6&tube=260&depth=240&curl=0"
+}
+
 test "each tab has its own address and settings (case 7)" {
   (first, second) = (open_at("/?size=10"), open_at("/?size=12"))
   first.type("Sole thickness", "14")
