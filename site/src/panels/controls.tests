@@ -1,5 +1,8 @@
 import test_tabs { BrowserTab, css, wait }
-import ../helpers { expect_in_view, open_lit_shop, scroll_to, words }
+import ../helpers {
+  expect_in_sight, expect_in_view, open_lit_shop, open_window, press_in_place, scroll_to, scrolled,
+  words,
+}
 import ../pictures/tracing { drawn_setups, set_to }
 
 with test_tabs
@@ -60,5 +63,27 @@ test "wherever there's a tray, both verdicts are in view with it, all the way do
 
     expect tab.bounding_box(css("#controls")).height < 170.0
     expect not tab.overflows_horizontally(css("#controls, #controls .verdicts p"))
+  }
+}
+
+test "tabbing through the tray scrolls nothing, and the thumb's button comes clear of it" {
+  set_time_limit(120s)
+  (width, height) = each((900, 700), (768, 1024), (390, 750))
+  tab = open_window(width, height)
+  for (last, presses) in [("Toe curl", 5), ("Sell this pair", 4)] {
+    press_in_place(tab, "Switch the beam on", :mouse)
+    for (key, end) in [("tab", last), ("shift+tab", "Switch the beam off")] {
+      for _ in 0..presses {
+        tab.press(key)
+        expect scrolled(tab) == 0.0
+      }
+
+      expect tab.is_focused(end)
+    }
+
+    while not tab.is_focused("Press with your thumb") { tab.press("tab") }
+    expect_in_sight(tab, "#thumb .primary", width, height)
+    tab.click(css("#door"))
+    scroll_to(tab, 0.0)
   }
 }
