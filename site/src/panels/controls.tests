@@ -87,3 +87,38 @@ test "tabbing through the tray scrolls nothing, and the thumb's button comes cle
     scroll_to(tab, 0.0)
   }
 }
+
+// Presses a key until the focus gets to `end`, and checks each control on the way.
+fn walk(tab: BrowserTab, key: Str, end: Str, width: Int, height: Int) {
+  while not tab.is_focused(end) {
+    top = scrolled(tab)
+    tab.press(key)
+    if tab.count(css("#controls :focus")) == 0 {
+      // On a phone that's on its side, the cutaway is taller than the window.
+      if tab.bounding_box(css(":focus")).height <= F64(height) {
+        expect_in_sight(tab, ":focus", width, height)
+      }
+    } else {
+      expect_in_view(tab, ":focus", width, height)
+      has_tray = width < 1000 and height >= 540
+      expect not has_tray or scrolled(tab) == top
+    }
+  }
+}
+
+test "every control that takes the focus is in sight, and one in the tray scrolls nothing" {
+  set_time_limit(120s)
+  (width, height) = each((320, 568), (390, 750), (844, 390), (900, 700), (999, 540), (1366, 768))
+  tab = open_window(width, height)
+  tab.click("Ruler")
+  for is_sold in [false, true] {
+    if is_sold {
+      tab.click("Open the shop")
+      tab.click("Sell this pair")
+    }
+
+    tab.focus(css("#door"))
+    walk(tab, "tab", "Press with your thumb", width, height)
+    walk(tab, "shift+tab", css("#door"), width, height)
+  }
+}
