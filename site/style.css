@@ -73,7 +73,11 @@ main { --secondary: var(--pale-mint); --muted: var(--pale-mint); --accent: var(-
 .verdict-perfect { background: var(--deep-mint); color: white }
 .verdict-loose { background: #d3e6fb }
 
-/* Whatever gets the focus is scrolled clear of the tray of controls. */
-@media (width < 1000px) {
-  html { scroll-padding-bottom: 170px }
+/* The page scrolls by whole pixels, which would leave a sliver of a control out of view. */
+html { scroll-padding-block: 1px }
+
+/* Whatever gets the focus is scrolled clear of the tray of controls, unless it's in the tray, which
+   no scrolling would move. */
+@media (width < 1000px) and (height >= 540px) {
+  html:not(:has(#controls :focus)) { scroll-padding-bottom: 176px }
 }

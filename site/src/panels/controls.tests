@@ -90,17 +90,18 @@ test "tabbing through the tray scrolls nothing, and the thumb's button comes cle
 
 // Presses a key until the focus gets to `end`, and checks each control on the way.
 fn walk(tab: BrowserTab, key: Str, end: Str, width: Int, height: Int) {
+  has_tray = width < 1000 and height >= 540
+  room = if has_tray { tab.bounding_box(css("#controls")).y } else { F64(height) }
   while not tab.is_focused(end) {
     top = scrolled(tab)
     tab.press(key)
     if tab.count(css("#controls :focus")) == 0 {
-      // On a phone that's on its side, the cutaway is taller than the window.
-      if tab.bounding_box(css(":focus")).height <= F64(height) {
+      // In a low window, the cutaway is too tall to fit.
+      if tab.bounding_box(css(":focus")).height <= room {
         expect_in_sight(tab, ":focus", width, height)
       }
     } else {
       expect_in_view(tab, ":focus", width, height)
-      has_tray = width < 1000 and height >= 540
       expect not has_tray or scrolled(tab) == top
     }
   }

@@ -1,6 +1,6 @@
 // The settings in the address.
 import test_tabs { BrowserTab, css, role, wait }
-import ../helpers { open_at, open_shop, rig, words }
+import ../helpers { open_at, open_shop, rig, scroll_to, words }
 
 with test_tabs
 
@@ -81,7 +81,7 @@ test "a change doesn't scroll, move the focus or add a step for Back (case 6)" {
   tab.resize(390, 750)
   tab.click("Wiggle")
   tab.focus("Shoe size")
-  tab.scroll_by(css("#thumb"), 0.0, 200.0)
+  scroll_to(tab, 1200.0)
   top = tab.bounding_box(css("h1")).y
   expect top < -1000.0
   for _ in 0..3 {
