@@ -1,0 +1,58 @@
+import test_tabs { BrowserTab, css, wait }
+import ../helpers {
+  Pointer, middle_of, open_window, press_at, scroll_until, sell_and_move_on, words,
+}
+
+with test_tabs
+
+fn press_twice(tab: BrowserTab, button: Str, pointer: Pointer, gap: Duration) {
+  place = middle_of(tab, button)
+  press_at(tab, place, pointer)
+  wait(gap)
+  press_at(tab, place, pointer)
+  wait(1s)
+}
+
+test "a double click opens the shop or closes it, and two slow clicks do both" {
+  set_time_limit(120s)
+  tab = open_window(1366, 768)
+  press_twice(tab, "Open the shop", :mouse, 150ms)
+  expect words(tab, "#customer h2, .locked p:first-child b") == "Customer 1 of 5 Mabel | 6 mm"
+  tab.click("Switch the beam on")
+  expect words(tab, "#screen .gap") == "Looks like 20.5 mm"
+  press_twice(tab, "Close the shop", :mouse, 150ms)
+  expect tab.is_visible("Open the shop")
+
+  place = middle_of(tab, "Open the shop")
+  for door in ["Close the shop", "Open the shop"] {
+    press_at(tab, place, :mouse)
+    wait(1s)
+    expect tab.is_visible(door)
+  }
+}
+
+test "on a phone that's on its side, a double tap only calls in a customer" {
+  set_time_limit(120s)
+  (width, height) = each((844, 390), (667, 375))
+  tab = open_window(width, height)
+  tab.click("Open the shop")
+  for _ in 0..4 { sell_and_move_on(tab) }
+  tab.click("Sell this pair")
+  wait(1s)
+
+  // On the wider phone, the tube's slider is about to come up under the button's lower edge.
+  scroll_until(tab, "#day-book button", 290.0)
+  place = (middle_of(tab, "Another day").0, 286.0)
+  press_at(tab, place, :finger)
+  wait(150ms)
+  press_at(tab, place, :finger)
+  expect words(tab, "#customer h2, #sell") == "Customer 1 of 5 Mabel | Sell this pair"
+  expect words(tab, "#controls .slider b") == "9½ · 182 mm | 150 mm | 240 mm"
+
+  tab.click("Sell this pair")
+  wait(1s)
+  scroll_until(tab, "#receipt button", 300.0)
+  press_twice(tab, "Next customer", :finger, 400ms)
+  expect words(tab, "#customer h2, #sell") == "Customer 2 of 5 Ruth | Sell this pair"
+  expect words(tab, "#controls .slider b") == "9½ · 182 mm | 150 mm | 240 mm"
+}
