@@ -1,6 +1,6 @@
 import test_tabs { BrowserTab, css, wait }
 import ../helpers {
-  Pointer, middle_of, open_window, press_at, scroll_until, sell_and_move_on, words,
+  Pointer, middle_of, open_window, press_at, scroll_until, scrolled, sell_and_move_on, words,
 }
 
 with test_tabs
@@ -55,4 +55,63 @@ test "on a phone that's on its side, a double tap only calls in a customer" {
   press_twice(tab, "Next customer", :finger, 400ms)
   expect words(tab, "#customer h2, #sell") == "Customer 2 of 5 Ruth | Sell this pair"
   expect words(tab, "#controls .slider b") == "9½ · 182 mm | 150 mm | 240 mm"
+}
+
+// All that a press could change.
+fn state(tab: BrowserTab) -> (Text, List<Text>, F64) {
+  (tab.screen(), tab.texts(css(":focus")), scrolled(tab))
+}
+
+// The second press comes at the last moment, and lands a little way from the first.
+fn expect_one_press(tab: BrowserTab, selector: Str, bottom: F64, pointer: Pointer) {
+  wait(1s)
+  before = tab.screen()
+  scroll_until(tab, selector, bottom)
+  (x, y) = middle_of(tab, css(selector))
+  press_at(tab, (x, y), pointer)
+  wait(450ms)
+  once = state(tab)
+  press_at(tab, (x - 12.0, y + 6.0), pointer)
+  wait(1s)
+  expect once.0 != before and state(tab) == once
+}
+
+test "through a whole day, a second press does nothing, whatever has come up under it" {
+  set_time_limit(120s)
+  (width, height, pointer) = each(
+    (1366, 768, Pointer.mouse),
+    (900, 500, Pointer.mouse),
+    (844, 390, Pointer.finger),
+    (667, 375, Pointer.finger),
+    (390, 750, Pointer.finger),
+  )
+  tab = open_window(width, height)
+  expect_one_press(tab, "#door", 200.0, pointer)
+
+  // Each button is pressed at another height in the window, so that something else comes up.
+  for turn, bottom in [60.0, 130.0, 240.0, 330.0, 194.0] {
+    expect_one_press(tab, "#sell", bottom, pointer)
+    expect_one_press(
+      tab,
+      if turn < 4 { "#receipt button" } else { "#day-book button" },
+      bottom,
+      pointer,
+    )
+  }
+
+  expect_one_press(tab, "#door", 60.0, pointer)
+}
+
+test "a press that's a little later, or somewhere else, or by key, is one of its own" {
+  set_time_limit(120s)
+  pointer = each(Pointer.mouse, :finger)
+  tab = open_window(1366, 768)
+  press_twice(tab, "Open the shop", pointer, 510ms)
+  expect tab.is_visible("Open the shop")
+
+  press_at(tab, middle_of(tab, "Open the shop"), pointer)
+  press_at(tab, middle_of(tab, "Switch the beam on"), pointer)
+  expect tab.is_visible("Switch the beam off")
+  tab.press_in("Close the shop", "enter")
+  expect tab.is_visible("Open the shop")
 }
