@@ -4,6 +4,7 @@ import ./panels/challenges
 import ./panels/controls { Controls }
 import ./panels/counter { Counter }
 import ./panels/day_book { DayBook }
+import ./panels/double_press { Shield, raise_shield }
 import ./panels/ledger { Ledger }
 import ./panels/receipt { Receipt }
 import ./panels/thumb { Thumb }
@@ -52,6 +53,12 @@ claim before machine.save(_, count) { count == metering.spent() }
 claim never uses Nav except [Nav.replace]
 claim before Nav.replace(to) { link.link_to returned to }
 
+// Whatever moves the day on has first guarded against a double press.
+claim before clerking.start_day() { raise_shield called }
+claim before clerking.sell() { raise_shield called }
+claim before clerking.next_customer() { raise_shield called }
+claim before clerking.close() { raise_shield called }
+
 fn reconcile() {
   machine.reconcile()
   stars.reconcile()
@@ -99,6 +106,7 @@ view Page() {
       <Thumb/>
       <History/>
     </div>
+    <Shield/>
   </main>
 }
 

@@ -11,6 +11,7 @@ import ../state/clerking
 import ../state/fitting { move_tube }
 import ../state/machine
 import ./beam_button { BeamButton }
+import ./double_press { raise_shield }
 
 pub view Controls() {
   now = fitting.current
@@ -101,7 +102,14 @@ view BeamSwitch() {
 
 // "Next customer" is on the receipt and not here, where a double click would make a second sale.
 view Sell(is_sold: Bool) {
-  <button id="sell" disabled={is_sold} on.click={clerking.sell()}>
+  <button
+    id="sell"
+    disabled={is_sold}
+    on.click={
+      raise_shield(event)
+      clerking.sell()
+    }
+  >
     <Icon name={icons.receipt_text}/>
     if is_sold { "Sold" } else { "Sell this pair" }
   </button>

@@ -5,11 +5,18 @@ import ../rules/day { Day }
 import ../rules/exposure { glimmers_text }
 import ../state/clerking
 import ./challenges { Challenges }
+import ./double_press { raise_shield }
 
 pub view Counter() {
   <div class="counter" id="counter">
     if clerking.today is some(day) { <Serving day={day}/> } else { <Challenges/> }
-    <button id="door" on.click={if clerking.is_open { clerking.close() } else { start_day() }}>
+    <button
+      id="door"
+      on.click={
+        raise_shield(event)
+        if clerking.is_open { clerking.close() } else { start_day() }
+      }
+    >
       <Icon name={icons.store}/>
       if clerking.is_open { "Close the shop" } else { "Open the shop" }
     </button>

@@ -10,6 +10,7 @@ import ../rules/setup { size_text }
 import ../rules/space { length_text }
 import ../state/metering
 import ./counter
+import ./double_press { raise_shield }
 import ./receipt { perfect_sizes_text }
 
 data Entry {
@@ -58,7 +59,13 @@ pub view DayBook(day: Day) {
         <b>"{@entries.count(row => row.verdict == :perfect)} of {customers_per_day}"</b>
       </p>
       <p>"Total dose: "<b>"{glimmers_text(@doses.sum())} glimmers"</b></p>
-      <button class="primary" on.click={counter.start_day()}>
+      <button
+        class="primary"
+        on.click={
+          raise_shield(event)
+          counter.start_day()
+        }
+      >
         <Icon name={icons.sunrise}/>"Another day"
       </button>
     </div>

@@ -7,6 +7,7 @@ import ../rules/setup { Setup, size_text }
 import ../rules/space { length_text }
 import ../state/clerking
 import ./counter
+import ./double_press { raise_shield }
 
 pub view Receipt(day: Day) {
   task come_into_view {
@@ -30,7 +31,13 @@ pub view Receipt(day: Day) {
       <Line name="Her dose">"{glimmers_text(clerking.dose)} glimmers"</Line>
     </dl>
     if not day.is_over() {
-      <button class="primary" on.click={counter.next_customer()}>
+      <button
+        class="primary"
+        on.click={
+          raise_shield(event)
+          counter.next_customer()
+        }
+      >
         "Next customer"<Icon name={icons.arrow_right}/>
       </button>
     }
