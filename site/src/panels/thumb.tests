@@ -1,5 +1,8 @@
 import test_tabs { BrowserTab, css, wait }
-import ../helpers { drawn, open_day, open_shop, rig, sell_and_move_on, stripe, words }
+import ../helpers {
+  drawn, expect_in_sight, open_day, open_shop, open_window, press_in_place, rig, scroll_to,
+  scroll_until, scrolled, sell_and_move_on, stripe, words,
+}
 
 with test_tabs
 
@@ -138,4 +141,38 @@ test "only two customers a day can be thumbed before their sale (case 4)" {
   expect tab.count(css("#refusal")) == 0
   tab.click("Press with your thumb")
   expect finding(tab) == "0 | 5.0 mm | Pinching"
+}
+
+test "on a phone, a tap on the thumb's picture brings its reading clear of the tray" {
+  set_time_limit(120s)
+  tab = open_window(390, 750)
+  tab.click("Open the shop")
+  wait(1s)
+  scroll_until(tab, "#thumb .picture", tab.bounding_box(css("#controls")).y)
+  press_in_place(tab, css("#thumb .picture"), :finger)
+  expect finding(tab) == "1 | 10.0 mm | Too snug"
+  expect_in_sight(tab, "#thumb .reading", 390, 750)
+
+  top = scrolled(tab)
+  tab.type("Shoe size", "20")
+  expect finding(tab) == "1 | 14.0 mm | Perfect fit" and scrolled(tab) == top
+  expect_in_sight(tab, "#thumb .reading", 390, 750)
+}
+
+test "so does a click on its button at a laptop's foot, which scrolls nothing if there's no need" {
+  set_time_limit(120s)
+  tab = open_window(1366, 768)
+  scroll_until(tab, "#thumb .primary", 768.0)
+  press_in_place(tab, "Press with your thumb", :mouse)
+  expect finding(tab) == "2.0 mm | Pinching"
+  expect_in_sight(tab, "#thumb .reading", 1366, 768)
+  tab.click("Lift your thumb")
+
+  scroll_until(tab, "#thumb", 768.0)
+  top = scrolled(tab)
+  for button in ["Press with your thumb", "Lift your thumb"] {
+    press_in_place(tab, button, :mouse)
+    wait(1s)
+    expect scrolled(tab) == top
+  }
 }
