@@ -176,3 +176,65 @@ test "so does a click on its button at a laptop's foot, which scrolls nothing if
     expect scrolled(tab) == top
   }
 }
+
+fn is_reading_in_sight(tab: BrowserTab, height: Int) -> Bool {
+  box = tab.bounding_box(css("#thumb .reading"))
+  0.0 <= box.y
+    and box.y + box.height <= F64(height)
+    and not box.overlaps(tab.bounding_box(css("#controls")))
+}
+
+test "from anywhere, a press scrolls only to show the reading, and nothing else scrolls at all" {
+  set_time_limit(120s)
+  (width, height) = each((320, 568), (390, 750), (844, 390), (900, 700), (768, 1024), (1366, 768))
+  tab = open_window(width, height)
+  for is_open in [false, true] {
+    if is_open { tab.click("Open the shop") }
+    tab.type("Shoe size", "17")  // The shortest shoe has the longest words.
+
+    // The first is the end of the page, and the next two are about the tray's edge.
+    for above_foot in [2000, 250, 200, 0] {
+      scroll_until(tab, "#thumb .primary", F64(height - above_foot))
+      top = scrolled(tab)
+
+      // A click would scroll the page first, as a finger doesn't.
+      tab.fire_event(
+        if above_foot == 200 { css("#thumb .picture") } else { "Press with your thumb" },
+        "click",
+      )
+      expect is_reading_in_sight(tab, height)
+      if scrolled(tab) != top {
+        scroll_to(tab, top)
+        expect not is_reading_in_sight(tab, height)
+      }
+
+      // In a low window, the sliders are far up the page.
+      if height >= 540 {
+        for size in ["23", "17"] {
+          tab.type("Shoe size", size)
+          expect scrolled(tab) == top
+        }
+      }
+
+      tab.fire_event("Lift your thumb", "click")
+      expect scrolled(tab) == top
+    }
+  }
+}
+
+test "a refusal comes into sight at every press" {
+  set_time_limit(120s)
+  tab = open_window(390, 750)
+  tab.click("Open the shop")
+  for _ in 0..2 {
+    tab.click("Press with your thumb")
+    sell_and_move_on(tab)
+  }
+
+  for _ in 0..2 {
+    wait(1s)
+    scroll_until(tab, "#thumb .picture", 500.0)
+    press_in_place(tab, css("#thumb .picture"), :finger)
+    expect_in_sight(tab, "#refusal", 390, 750)
+  }
+}
