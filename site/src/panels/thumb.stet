@@ -1,5 +1,6 @@
 // The last panel, which measures the fit with no rays at all.
 import icons { Icon }
+import page
 import ../pictures/picture { from_side }
 import ../pictures/side { ShodFoot }
 import ../rules/day { Day }
@@ -15,11 +16,7 @@ pub view Thumb() {
   verdict = fit.true_verdict(fitting.current)
 
   <section class="plaque" id="thumb">
-    <button
-      class="plain picture"
-      aria-pressed={fitting.is_thumb_down}
-      on.click={fitting.toggle_thumb()}
-    >
+    <button class="plain picture" aria-pressed={fitting.is_thumb_down} on.click={toggle()}>
       <Pressing/>
     </button>
     <div class="words">
@@ -29,14 +26,14 @@ pub view Thumb() {
         "No sole or tube can fool it, and it never turns a tile."
       </p>
       if clerking.today is some(day) { <p class="allowance">{allowance(day)}</p> }
-      <button class="primary" on.click={fitting.toggle_thumb()}>
+      <button class="primary" on.click={toggle()}>
         <Icon name={icons.fingerprint_pattern}/>
         if fitting.is_thumb_down { "Lift your thumb" } else { "Press with your thumb" }
       </button>
       <div class="finding" role="status">
         if fitting.is_thumb_down {
           <p class="measure">"Room with her toes flat"</p>
-          <p class="reading">
+          <p class="reading" id="reading">
             <b>{length_text(fit.room(fitting.current))}</b>
             <span class="verdict verdict-{verdict.name}">{verdict.label}</span>
           </p>
@@ -47,6 +44,24 @@ pub view Thumb() {
       </div>
     </div>
   </section>
+}
+
+// The press may have been well above its answer, or at the window's foot.
+action toggle() {
+  restart if running
+
+  fitting.toggle_thumb()
+  await next_draw()
+  answer = if fitting.is_thumb_down { "reading" } else { "refusal" }
+  if is_out_of_sight(answer) { Window.scroll_into_view(answer) }
+}
+
+// Scrolling leaves room for the tallest tray, so by itself it would move what's clear of this one.
+fn is_out_of_sight(id: Str) -> Bool {
+  box = page.rect("#{id}") else return false
+  box.y < 0.0
+    or box.y + box.height > F64(Window.size().1)
+    or (page.rect("#controls") is some(tray) and box.overlaps(tray))
 }
 
 fn allowance(day: Day) -> Text {
@@ -62,9 +77,6 @@ fn allowance(day: Day) -> Text {
 }
 
 view Refusal() {
-  // On a phone the press may have been on the picture, which is well above this.
-  task come_into_view { Window.scroll_into_view("refusal") }
-
   <p id="refusal">
     <b>"No more thumbs today. "</b>
     "The shop wants its machine used, and you’ve thumbed two customers already. "
