@@ -1,5 +1,7 @@
 # Reviews
 
+The three bugs below have since been fixed, and so have the double presses. README.md has the owner's answers to the other questions.
+
 ## 2027-01-08, at 78aa830
 
 I ran the built site in headless Chromium, and found one bug.

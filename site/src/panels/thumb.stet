@@ -56,7 +56,7 @@ action toggle() {
   if is_out_of_sight(answer) { Window.scroll_into_view(answer) }
 }
 
-// Scrolling leaves room for the tallest tray, so by itself it would move what's clear of this one.
+// `scroll_into_view` allows for the tallest tray, so it may move what's already clear of this one.
 fn is_out_of_sight(id: Str) -> Bool {
   box = page.rect("#{id}") else return false
   box.y < 0.0
