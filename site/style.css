@@ -82,3 +82,8 @@ html { scroll-padding-block: 1px }
   html { --tray: 176px; scroll-padding-bottom: var(--tray) }
   #controls :is(input, button) { scroll-margin-block: var(--tray) calc(-1 * var(--tray)) }
 }
+
+/* The tray has one row fewer here. */
+@media (640px <= width < 1000px) {
+  html { --tray: 132px }
+}
