@@ -113,20 +113,21 @@ fn look_at_random(tab: BrowserTab, edit dice: random.Rng, stop: fn()) -> Int {
   pulses * (2_000_000 / (depth * depth))
 }
 
+// This presses the shop's buttons by key, since a click's place needs Chromium, which is slow.
 test "two days' doses and the wall agree with a plain model, while another tab looks too" {
   set_time_limit(120s)
   var dice = random.new(each(1, 2, 3))
   (tab, other) = (open_shop(), open_shop())
-  var wall = look_at_random(tab, edit dice, () => tab.click("Open the shop"))
+  var wall = look_at_random(tab, edit dice, () => tab.press_in("Open the shop", "enter"))
   for _ in 0..2 {
     var doses = List<Int>()
     for turn in 0..5 {
-      var dose = look_at_random(tab, edit dice, () => tab.click("Sell this pair"))
+      var dose = look_at_random(tab, edit dice, () => tab.press_in("Sell this pair", "enter"))
       wall += look_at_random(other, edit dice, () => other.click("Switch the beam off"))
       dose += look_at_random(
         tab,
         edit dice,
-        () => tab.click(if turn < 4 { "Next customer" } else { "Switch the beam off" }),
+        () => tab.press_in(if turn < 4 { "Next customer" } else { "Switch the beam off" }, "enter"),
       )
       doses.push(dose)
       wall += dose
@@ -135,6 +136,6 @@ test "two days' doses and the wall agree with a plain model, while another tab l
     expect column(tab, 7) == doses.map(glimmers).join(" | ")
     expect totals(tab).ends_with("| {glimmers(doses.sum())} glimmers")
     expect tab.stored(:local, "exposure") == "\{\"sparks\":{wall}\}"
-    wall += look_at_random(tab, edit dice, () => tab.click("Another day"))
+    wall += look_at_random(tab, edit dice, () => tab.press_in("Another day", "enter"))
   }
 }
