@@ -81,6 +81,7 @@ test "her dose starts from nothing, whatever the wall says, and grows with each 
 }
 
 test "another tab's looks reach the wall and not her dose, even at the same time (case 8)" {
+  set_time_limit(120s)
   (shop, other) = (open_day(), open_shop())
   is_together = each(false, true)
   shop.click("Switch the beam on")

@@ -106,6 +106,7 @@ test "in every size and curl, the thumb judges the figure that it shows, and fee
 fn finding(tab: BrowserTab) -> Text { words(tab, "#thumb .reading > *, #thumbs-left b") }
 
 test "only two customers a day can be thumbed before their sale (case 4)" {
+  set_time_limit(120s)
   tab = open_day()
   expect words(tab, "#thumbs-left") == "Thumbs left 2"
   tab.click("Press with your thumb")

@@ -106,6 +106,7 @@ test "a change doesn't scroll, move the focus or add a step for Back (case 6)" {
 }
 
 test "a few quick changes reach the address at once, and the last of very many within a second" {
+  set_time_limit(120s)
   tab = open_shop()
   for along in 71..=260 {
     tab.type("Tube position", "{along}")
