@@ -1,13 +1,14 @@
 import test_tabs { TabStorageArea, css, open_blank_tab, wait }
 import ./helpers {
-  drawn, expect_in_view, open_day, open_shop, rig, sell_and_move_on, stripe, words,
+  drawn, expect_in_view, open_page, open_page_and_shop, sell_and_move_on, set_worked_example,
+  still_toes, stripe, words,
 }
 
 with test_tabs
 
 test "the sliders show their settings, and the outline shows the real gap" {
-  tab = open_shop()
-  rig(tab)
+  tab = open_page()
+  set_worked_example(tab)
   expect words(tab, "#controls .name b") == "9½ · 182 mm | 20 mm | 100 mm | 200 mm | 30%"
   expect words(tab, "#outline .gap") == "Really 5.0 mm, toes curled"
   expect words(tab, "#outline .verdict") == "Pinching"
@@ -18,7 +19,7 @@ test "the sliders show their settings, and the outline shows the real gap" {
 }
 
 test "a short shoe forces the toes to curl, and a longer one lets them go" {
-  tab = open_shop()
+  tab = open_page()
   tab.type("Shoe size", "17")
   expect tab.is_visible("forced to 60%")
     and words(tab, "#outline .gap") == "Really 0.0 mm, toes curled"
@@ -28,12 +29,12 @@ test "a short shoe forces the toes to curl, and a longer one lets them go" {
 }
 
 test "the small toes wiggle until they're told to stop" {
-  tab = open_shop()
+  tab = open_page()
   toe = "#outline [data-toe=third]"
   before = drawn(tab, toe, "d")
   wait(400ms)
   expect drawn(tab, toe, "d") != before
-  tab.click("Wiggle")
+  still_toes(tab)
   still = drawn(tab, toe, "d")
   wait(400ms)
   expect drawn(tab, toe, "d") == still
@@ -41,7 +42,7 @@ test "the small toes wiggle until they're told to stop" {
 
 test "the page fits a phone, where the controls stay in view" {
   set_time_limit(120s)
-  tab = open_shop()
+  tab = open_page()
   tab.resize(375, 700)
   tab.click("Look inside the shoe")
   tab.click("Press with your thumb")
@@ -53,8 +54,8 @@ test "the page fits a phone, where the controls stay in view" {
 
 test "at every width that has a tray of controls, it's low and its words fit" {
   set_time_limit(120s)
-  tab = open_shop()
-  tab.click("Wiggle")
+  tab = open_page()
+  still_toes(tab)
   tab.type("Shoe size", each("17", "25"))
   for width in [320, 340, 360, 368, 375, 390, 412, 480, 520, 540, 640, 700, 768, 880, 999] {
     tab.resize(width, 640)
@@ -67,7 +68,7 @@ const first_screen = ["#cutaway", "#screen", "#outline", "#controls", "#tools", 
 
 test "at 1366×768 the first screen has the pictures, the sliders and the tools" {
   set_time_limit(120s)
-  tab = open_shop()
+  tab = open_page()
   tab.resize(1366, 768)
   expect words(tab, "#tools button") == "Shop | Foot | Toes | Ruler"
   expect tab.has_text(css("#tools"), "Touch any bone")
@@ -76,8 +77,8 @@ test "at 1366×768 the first screen has the pictures, the sliders and the tools"
 
 test "so does that of any wide window that's 720 px high or more" {
   set_time_limit(120s)
-  tab = open_shop()
-  tab.click("Wiggle")
+  tab = open_page()
+  still_toes(tab)
   for width in [1000, 1024, 1100, 1140, 1200, 1280, 1366, 1440, 1536, 1920, 2560] {
     for height in [720, 768, 800, 864, 900, 950, 1080] {
       tab.resize(width, height)
@@ -88,7 +89,7 @@ test "so does that of any wide window that's 720 px high or more" {
 
 test "before a sale, a laptop's first screen still has the pictures, the sliders and the tools" {
   set_time_limit(120s)
-  tab = open_day()
+  tab = open_page_and_shop()
   for (width, height) in [(1000, 720), (1280, 720), (1366, 768), (1920, 1080)] {
     tab.resize(width, height)
     expect_in_view(tab, first_screen.join(", "), width, height)
@@ -97,20 +98,20 @@ test "before a sale, a laptop's first screen still has the pictures, the sliders
 
 test "random use breaks nothing in a day, even at its end" {
   set_time_limit(120s)
-  tab = open_day()
+  tab = open_page_and_shop()
   for _ in 0..each(0, 4) { sell_and_move_on(tab) }
   tab.run_random_steps(25)
 }
 
 test "random use breaks nothing" {
   set_time_limit(120s)
-  open_shop().run_random_steps(40)
+  open_page().run_random_steps(40)
 }
 
 // Only :unsent outlasts a browser that's killed, as test/killed_browser.py shows.
 test "all that's saved is in two areas, and comes back if either is found spoiled" {
   set_time_limit(120s)
-  tab = open_shop()
+  tab = open_page()
   tab.type("Tube position", "130")
   tab.type("Sole thickness", "20")
   tab.click("Switch the beam on")

@@ -1,23 +1,71 @@
+// What the page tests share: opening the page, using it, reading it, and scrolling and pointing.
 import test_tabs { BrowserTab, css, open_tab, wait }
 
 // The toes wiggle at every frame, so a low frame rate keeps the tests quick.
-pub fn open_at(address: Str) -> BrowserTab {
+pub fn open_page_at(address: Str) -> BrowserTab {
   tab = open_tab(address)
   tab.set_frame_rate(5)
   tab
 }
 
-pub fn open_shop() -> BrowserTab { open_at("/") }
+pub fn open_page() -> BrowserTab { open_page_at("/") }
+
+pub fn open_with_beam_on() -> BrowserTab {
+  tab = open_page()
+  tab.click("Switch the beam on")
+  tab
+}
+
+pub fn open_page_and_shop() -> BrowserTab {
+  tab = open_page()
+  tab.click("Open the shop")
+  tab
+}
+
+pub fn open_with_still_toes(width: Int, height: Int) -> BrowserTab {
+  tab = open_page()
+  still_toes(tab)
+  tab.resize(width, height)
+  scroll_to(tab, 0.0)
+  tab
+}
+
+// Drawing the wiggle would take most of a long test's time, and would move what it measures.
+pub fn still_toes(tab: BrowserTab) {
+  tab.click("Wiggle")
+  expect not tab.is_checked("Wiggle")
+}
 
 // The worked example of rules/fit.tests, in which 2 mm of room looks like 25.7.
-pub fn rig(tab: BrowserTab) {
+pub fn set_worked_example(tab: BrowserTab) {
   tab.type("Sole thickness", "20")
   tab.type("Tube position", "100")
   tab.type("Tube depth", "200")
   tab.type("Toe curl", "30")
 }
 
+// Returns after ten pulses, which at the usual depth are 34 sparks each.
+pub fn look_and_leave_on(tab: BrowserTab) {
+  tab.click("Switch the beam on")
+  wait(950ms)
+}
+
+// That's ten pulses for each second.
+pub fn look_and_switch_off(tab: BrowserTab, time: Duration) {
+  tab.click("Switch the beam on")
+  wait(time - 50ms)
+  tab.click("Switch the beam off")
+}
+
+// Sells whatever she has on, and calls in the next.
+pub fn sell_and_move_on(tab: BrowserTab) {
+  tab.click("Sell this pair")
+  tab.click("Next customer")
+}
+
 pub fn words(tab: BrowserTab, selector: Str) -> Text { tab.texts(css(selector)).join(" | ") }
+
+pub fn wall_total(tab: BrowserTab) -> Text { words(tab, "#wall .total b") }
 
 pub fn drawn(tab: BrowserTab, selector: Str, attribute: Str) -> Text {
   tab.attribute(css(selector), attribute) else panic("the attribute isn't there")
@@ -26,12 +74,6 @@ pub fn drawn(tab: BrowserTab, selector: Str, attribute: Str) -> Text {
 // Where a picture's gap is drawn from, and how wide.
 pub fn stripe(tab: BrowserTab, picture: Str) -> (Text, Text) {
   (drawn(tab, "#{picture} .gap rect", "x"), drawn(tab, "#{picture} .gap rect", "width"))
-}
-
-pub fn open_lit_shop() -> BrowserTab {
-  tab = open_shop()
-  tab.click("Switch the beam on")
-  tab
 }
 
 pub fn expect_in_view(tab: BrowserTab, selector: Str, width: Int, height: Int) {
@@ -45,15 +87,6 @@ pub fn expect_in_view(tab: BrowserTab, selector: Str, width: Int, height: Int) {
 pub fn expect_in_sight(tab: BrowserTab, selector: Str, width: Int, height: Int) {
   expect_in_view(tab, selector, width, height)
   expect not tab.bounding_box(css(selector)).overlaps(tab.bounding_box(css("#controls")))
-}
-
-// The toes are stilled, since drawing them would take most of a long test's time.
-pub fn open_window(width: Int, height: Int) -> BrowserTab {
-  tab = open_shop()
-  tab.click("Wiggle")
-  tab.resize(width, height)
-  scroll_to(tab, 0.0)
-  tab
 }
 
 pub fn scrolled(tab: BrowserTab) -> F64 { -tab.bounding_box(css("html")).y }
@@ -91,22 +124,4 @@ pub fn press_at(tab: BrowserTab, place: (F64, F64), pointer: Pointer) {
 
 pub fn press_in_place(tab: BrowserTab, target: Str, pointer: Pointer) {
   press_at(tab, middle_of(tab, target), pointer)
-}
-
-pub fn open_day() -> BrowserTab {
-  tab = open_shop()
-  tab.click("Open the shop")
-  tab
-}
-
-// Leaves the beam on, after ten pulses.
-pub fn look(tab: BrowserTab) {
-  tab.click("Switch the beam on")
-  wait(950ms)
-}
-
-// Sells whatever she has on, and calls in the next.
-pub fn sell_and_move_on(tab: BrowserTab) {
-  tab.click("Sell this pair")
-  tab.click("Next customer")
 }

@@ -1,5 +1,5 @@
 import test_tabs { BrowserTab, css, role, wait }
-import ../helpers { open_lit_shop, open_shop, words }
+import ../helpers { open_page, open_with_beam_on, words }
 
 with test_tabs
 
@@ -9,7 +9,7 @@ fn medals_after_a_moment(tab: BrowserTab) -> Text {
 }
 
 test "following the hints wins all five, and near misses don't" {
-  tab = open_shop()
+  tab = open_page()
   tab.type("Tube position", "130")
   tab.type("Sole thickness", "20")
   expect medals_after_a_moment(tab) == "12345"
@@ -45,7 +45,7 @@ test "following the hints wins all five, and near misses don't" {
 }
 
 test "sweeping past the answer, or leaving the challenge, wins nothing" {
-  tab = open_lit_shop()
+  tab = open_with_beam_on()
   tab.type("Tube position", "130")
   tab.type("Sole thickness", "20")
   expect words(tab, "#screen .verdict") == "Perfect fit"
@@ -58,7 +58,7 @@ test "sweeping past the answer, or leaving the challenge, wins nothing" {
 }
 
 test "a hint is for one challenge only" {
-  tab = open_shop()
+  tab = open_page()
   tab.click("Hint")
   expect words(tab, ".aside")
     == "With the beam on, thicken the sole, and slide the tube toward the heel."
@@ -67,14 +67,14 @@ test "a hint is for one challenge only" {
 }
 
 test "a shoe that looks perfect and doesn't pinch is no perfect lie" {
-  tab = open_lit_shop()
+  tab = open_with_beam_on()
   tab.type("Shoe size", "20")
   expect words(tab, "figure .verdict") == "Perfect fit | Too snug"
   expect medals_after_a_moment(tab) == "12345"
 }
 
 test "a machine is honest if it's out by 0.5 mm either way, but not by 0.8" {
-  tab = open_lit_shop()
+  tab = open_with_beam_on()
   tab.click(role(:tab, "An honest machine"))
   tab.type("Shoe size", "22")
   tab.type("Sole thickness", "20")
@@ -90,7 +90,7 @@ test "a machine is honest if it's out by 0.5 mm either way, but not by 0.8" {
 }
 
 test "the thumb wins only in a shoe that fits" {
-  tab = open_shop()
+  tab = open_page()
   tab.click(role(:tab, "Rule of thumb"))
   tab.click("Press with your thumb")
   for size in [17, 18, 19, 20, 21, 24, 25] {
@@ -104,7 +104,7 @@ test "the thumb wins only in a shoe that fits" {
 
 // The shoe pinches, its real gap is 12.0 mm, and the screen shows 12.2.
 test "an answer to two challenges has to be held for each" {
-  tab = open_shop()
+  tab = open_page()
   tab.type("Toe curl", "100")
   tab.type("Sole thickness", "20")
   tab.type("Tube depth", "160")
@@ -128,16 +128,16 @@ fn win_by_thumb(tab: BrowserTab) {
 }
 
 test "a star that couldn't be saved is saved once there's room, or as the page closes" {
-  tab = open_shop()
+  tab = open_page()
   tab.set_storage_full(true)
   win_by_thumb(tab)
   tab.set_storage_full(false)
   if each(true, false) { wait(1s) } else { tab.close() }
-  expect medals_after_a_moment(open_shop()) == "1234★"
+  expect medals_after_a_moment(open_page()) == "1234★"
 }
 
 test "a tab that hasn't heard of a star doesn't take it away by saving its own" {
-  tab = open_shop()
+  tab = open_page()
   win_by_thumb(tab)
   tab.store(:local, "progress", `{"won":["lost_sale"]}`)
   expect medals_after_a_moment(tab) == "12★4★"
@@ -146,7 +146,7 @@ test "a tab that hasn't heard of a star doesn't take it away by saving its own" 
 }
 
 test "a lesson that stays on show doesn't vouch for the shoe that she has on now" {
-  tab = open_shop()
+  tab = open_page()
   win_by_thumb(tab)
   tab.type("Shoe size", "17")
   expect words(tab, "#outline .verdict") == "Pinching"

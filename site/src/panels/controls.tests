@@ -1,7 +1,7 @@
 import test_tabs { BrowserTab, css, wait }
 import ../helpers {
-  expect_in_sight, expect_in_view, open_lit_shop, open_window, press_in_place, scroll_to, scrolled,
-  words,
+  expect_in_sight, expect_in_view, open_with_beam_on, open_with_still_toes, press_in_place,
+  scroll_to, scrolled, still_toes, words,
 }
 import ../pictures/tracing { drawn_setups, set_to }
 
@@ -14,7 +14,7 @@ fn verdicts(tab: BrowserTab) -> Text { words(tab, "#controls .verdicts p > *") }
 test "a phone shows both verdicts with the sliders, and has room for the cutaway too" {
   set_time_limit(120s)
   (width, height) = each((390, 750), (360, 640))
-  tab = open_lit_shop()
+  tab = open_with_beam_on()
   tab.resize(width, height)
   tab.type("Toe curl", "20")
   wait(1s)
@@ -32,7 +32,7 @@ test "a phone shows both verdicts with the sliders, and has room for the cutaway
 
 test "the tray's verdicts are always the pictures', and the clerk has one only with the beam on" {
   set_time_limit(120s)
-  tab = open_lit_shop()
+  tab = open_with_beam_on()
   tab.resize(360, 640)
   for setup in drawn_setups(10) {
     set_to(tab, setup)
@@ -46,8 +46,8 @@ test "the tray's verdicts are always the pictures', and the clerk has one only w
 
 test "wherever there's a tray, both verdicts are in view with it, all the way down the page" {
   set_time_limit(120s)
-  tab = open_lit_shop()
-  tab.click("Wiggle")
+  tab = open_with_beam_on()
+  still_toes(tab)
 
   // Both then have the longest words.
   tab.type("Shoe size", "22")
@@ -69,7 +69,7 @@ test "wherever there's a tray, both verdicts are in view with it, all the way do
 test "tabbing through the tray scrolls nothing, and the thumb's button comes clear of it" {
   set_time_limit(120s)
   (width, height) = each((900, 700), (768, 1024), (390, 750))
-  tab = open_window(width, height)
+  tab = open_with_still_toes(width, height)
   for (last, presses) in [("Toe curl", 5), ("Sell this pair", 4)] {
     press_in_place(tab, "Switch the beam on", :mouse)
     for (key, end) in [("tab", last), ("shift+tab", "Switch the beam off")] {
@@ -110,7 +110,7 @@ fn walk(tab: BrowserTab, key: Str, end: Str, width: Int, height: Int) {
 test "every control that takes the focus is in sight, and one in the tray scrolls nothing" {
   set_time_limit(120s)
   (width, height) = each((320, 568), (390, 750), (844, 390), (900, 700), (999, 540), (1366, 768))
-  tab = open_window(width, height)
+  tab = open_with_still_toes(width, height)
   tab.click("Ruler")
   for is_sold in [false, true] {
     if is_sold {

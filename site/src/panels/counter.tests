@@ -1,11 +1,14 @@
 import test_tabs { BrowserTab, css, role, wait }
-import ../helpers { drawn, look, open_day, open_lit_shop, open_shop, rig, words }
+import ../helpers {
+  look_and_leave_on, open_page, open_page_and_shop, open_with_beam_on, set_worked_example,
+  wall_total, words,
+}
 
 with test_tabs
 
 test "the first customer comes in size 9½, with the beam off, the thumb up and the tube reset" {
-  tab = open_lit_shop()
-  rig(tab)
+  tab = open_with_beam_on()
+  set_worked_example(tab)
   tab.type("Shoe size", "24")
   tab.click("Press with your thumb")
   tab.click("Open the shop")
@@ -17,14 +20,14 @@ test "the first customer comes in size 9½, with the beam off, the thumb up and 
 }
 
 test "closing the shop brings back the usual child as she was left (case 7)" {
-  tab = open_shop()
+  tab = open_page()
   tab.type("Shoe size", "22")
   tab.type("Sole thickness", "14")
   tab.type("Tube position", "200")
   tab.type("Tube depth", "160")
   tab.type("Toe curl", "50")
   tab.click("Open the shop")
-  look(tab)
+  look_and_leave_on(tab)
   tab.type("Shoe size", "18")
   tab.type("Tube position", "90")
   tab.click("Press with your thumb")
@@ -33,20 +36,20 @@ test "closing the shop brings back the usual child as she was left (case 7)" {
   expect tab.is_visible("Switch the beam on") and tab.is_visible("Press with your thumb")
   expect words(tab, "#controls .name b") == "11 · 194 mm | 14 mm | 200 mm | 160 mm | 50%"
   expect words(tab, ".cause-room b") == "14.0 mm"
-  expect tab.is_visible(css("#challenge")) and words(tab, "#wall .total b") == "0.34"
+  expect tab.is_visible(css("#challenge")) and wall_total(tab) == "0.34"
 }
 
 test "a reload ends the day, and the wall loses nothing (case 7)" {
-  tab = open_day()
-  look(tab)
+  tab = open_page_and_shop()
+  look_and_leave_on(tab)
   tab.reload()
   expect tab.is_visible("Open the shop") and tab.count(css("#customer")) == 0
-  expect words(tab, "#wall .total b") == "0.34"
+  expect wall_total(tab) == "0.34"
   expect tab.stored_keys(:local) == ["exposure"]
 }
 
 test "no star is won during a day, even by an answer that was being held as it began" {
-  tab = open_shop()
+  tab = open_page()
   tab.click(role(:tab, "Rule of thumb"))
   tab.type("Shoe size", "22")
   tab.click("Press with your thumb")
@@ -67,8 +70,8 @@ test "no star is won during a day, even by an answer that was being held as it b
 fn dose(tab: BrowserTab) -> Text { words(tab, "#dose b") }
 
 test "her dose starts from nothing, whatever the wall says, and grows with each pulse" {
-  tab = open_shop()
-  look(tab)
+  tab = open_page()
+  look_and_leave_on(tab)
   tab.click("Open the shop")
   wait(1s)
   expect dose(tab) == "0.00 glimmers"
@@ -77,12 +80,12 @@ test "her dose starts from nothing, whatever the wall says, and grows with each 
   expect dose(tab) == "0.17 glimmers"
   tab.type("Tube depth", "200")
   wait(500ms)
-  expect dose(tab) == "0.42 glimmers" and words(tab, "#wall .total b") == "0.76"
+  expect dose(tab) == "0.42 glimmers" and wall_total(tab) == "0.76"
 }
 
 test "another tab's looks reach the wall and not her dose, even at the same time (case 8)" {
   set_time_limit(120s)
-  (shop, other) = (open_day(), open_shop())
+  (shop, other) = (open_page_and_shop(), open_page())
   is_together = each(false, true)
   shop.click("Switch the beam on")
   if is_together {
@@ -101,13 +104,13 @@ test "another tab's looks reach the wall and not her dose, even at the same time
 
   other.click("Switch the beam off")
   wait(1s)
-  expect words(shop, "#wall .total b") == "1.02" and words(other, "#wall .total b") == "1.02"
+  expect wall_total(shop) == "1.02" and wall_total(other) == "1.02"
   expect dose(shop) == "0.34 glimmers"
 }
 
 test "her dose stops with the wall, at the largest count" {
-  tab = open_day()
+  tab = open_page_and_shop()
   tab.store(:local, "exposure", "\{\"sparks\":{(1 << 56) - 50}\}")
-  look(tab)
+  look_and_leave_on(tab)
   expect dose(tab) == "0.05 glimmers"
 }

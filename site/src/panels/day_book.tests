@@ -1,6 +1,6 @@
 import random
 import test_tabs { BrowserTab, css, wait }
-import ../helpers { look, open_day, open_shop, sell_and_move_on, words }
+import ../helpers { look_and_leave_on, open_page, open_page_and_shop, wall_total, words }
 
 with test_tabs
 
@@ -24,8 +24,8 @@ fn serve(tab: BrowserTab, sizes: [Int], fitting: fn(Int)) {
 
 test "a day of trusting the screen fits nobody (case 5)" {
   set_time_limit(120s)
-  tab = open_day()
-  serve(tab, [18, 20, 17, 18, 20], _ => look(tab))
+  tab = open_page_and_shop()
+  serve(tab, [18, 20, 17, 18, 20], _ => look_and_leave_on(tab))
   expect column(tab, 1) == "Mabel | Ruth | Ida | Pearl | June"
   expect column(tab, 2) == "9 | 10 | 8½ | 9 | 10"
   expect column(tab, 3) == "15.0 mm | 15.8 mm | 15.7 mm | 16.9 mm | 17.4 mm"
@@ -37,14 +37,14 @@ test "a day of trusting the screen fits nobody (case 5)" {
 
   tab.click("Another day")
   expect words(tab, "#customer :is(h2, b)") == "Customer 1 of 5 Mabel | 2 | 0.00 glimmers"
-  expect words(tab, "#wall .total b") == "1.70" and tab.count(css("#day-book, #receipt")) == 0
+  expect wall_total(tab) == "1.70" and tab.count(css("#day-book, #receipt")) == 0
   tab.click("Close the shop")
   expect words(tab, ".medal") == "1 | 2 | 3 | 4 | 5"
 }
 
 test "a day in the dark fits everybody (case 6)" {
   set_time_limit(120s)
-  tab = open_day()
+  tab = open_page_and_shop()
   serve(tab, [20, 24, 19, 21, 23], turn => if turn < 2 { tab.click("Press with your thumb") })
 
   // A press after the sale isn't marked.
@@ -64,18 +64,18 @@ test "a day in the dark fits everybody (case 6)" {
 
 test "the total is summed before it's rounded, and takes in looks after the last sale" {
   set_time_limit(120s)
-  tab = open_day()
+  tab = open_page_and_shop()
 
   // That's one pulse each, of 78 sparks.
   tab.type("Tube depth", "160")
   serve(tab, [19, 19, 19, 19, 19], _ => tab.click("Switch the beam on"))
   expect column(tab, 7) == "0.07 | 0.07 | 0.07 | 0.07 | 0.07"
-  expect totals(tab) == "1 of 5 | 0.39 glimmers" and words(tab, "#wall .total b") == "0.39"
+  expect totals(tab) == "1 of 5 | 0.39 glimmers" and wall_total(tab) == "0.39"
 
   tab.type("Shoe size", "22")
-  look(tab)
+  look_and_leave_on(tab)
   expect column(tab, 7) == "0.07 | 0.07 | 0.07 | 0.07 | 0.85"
-  expect totals(tab) == "1 of 5 | 1.17 glimmers" and words(tab, "#wall .total b") == "1.17"
+  expect totals(tab) == "1 of 5 | 1.17 glimmers" and wall_total(tab) == "1.17"
 }
 
 fn soles_of_day(tab: BrowserTab) -> List<Text> {
@@ -86,7 +86,7 @@ fn soles_of_day(tab: BrowserTab) -> List<Text> {
 
 test "only the first day after a load has the same five" {
   set_time_limit(120s)
-  tab = open_day()
+  tab = open_page_and_shop()
   first = soles_of_day(tab)
   expect first == ["6 mm", "8 mm", "20 mm", "14 mm", "10 mm"]
   tab.click("Another day")
@@ -117,7 +117,7 @@ fn look_at_random(tab: BrowserTab, edit dice: random.Rng, stop: fn()) -> Int {
 test "two days' doses and the wall agree with a plain model, while another tab looks too" {
   set_time_limit(120s)
   var dice = random.new(each(1, 2, 3))
-  (tab, other) = (open_shop(), open_shop())
+  (tab, other) = (open_page(), open_page())
   var wall = look_at_random(tab, edit dice, () => tab.press_in("Open the shop", "enter"))
   for _ in 0..2 {
     var doses = List<Int>()

@@ -1,6 +1,7 @@
 import test_tabs { BrowserTab, css, wait }
 import ../helpers {
-  Pointer, middle_of, open_window, press_at, scroll_until, scrolled, sell_and_move_on, words,
+  Pointer, middle_of, open_with_still_toes, press_at, scroll_until, scrolled, sell_and_move_on,
+  words,
 }
 
 with test_tabs
@@ -15,7 +16,7 @@ fn press_twice(tab: BrowserTab, button: Str, pointer: Pointer, gap: Duration) {
 
 test "a double click opens the shop or closes it, and two slow clicks do both" {
   set_time_limit(120s)
-  tab = open_window(1366, 768)
+  tab = open_with_still_toes(1366, 768)
   press_twice(tab, "Open the shop", :mouse, 150ms)
   expect words(tab, "#customer h2, .locked p:first-child b") == "Customer 1 of 5 Mabel | 6 mm"
   tab.click("Switch the beam on")
@@ -34,7 +35,7 @@ test "a double click opens the shop or closes it, and two slow clicks do both" {
 test "on a phone that's on its side, a double tap only calls in a customer" {
   set_time_limit(120s)
   (width, height) = each((844, 390), (667, 375))
-  tab = open_window(width, height)
+  tab = open_with_still_toes(width, height)
   tab.click("Open the shop")
   for _ in 0..4 { sell_and_move_on(tab) }
   tab.click("Sell this pair")
@@ -85,7 +86,7 @@ test "through a whole day, a second press does nothing, whatever has come up und
     (667, 375, Pointer.finger),
     (390, 750, Pointer.finger),
   )
-  tab = open_window(width, height)
+  tab = open_with_still_toes(width, height)
   expect_one_press(tab, "#door", 200.0, pointer)
 
   // Each button is pressed at another height in the window, so that something else comes up.
@@ -105,7 +106,7 @@ test "through a whole day, a second press does nothing, whatever has come up und
 test "a press that's a little later, or somewhere else, or by key, is one of its own" {
   set_time_limit(120s)
   pointer = each(Pointer.mouse, :finger)
-  tab = open_window(1366, 768)
+  tab = open_with_still_toes(1366, 768)
   press_twice(tab, "Open the shop", pointer, 510ms)
   expect tab.is_visible("Open the shop")
 

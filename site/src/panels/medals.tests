@@ -1,7 +1,7 @@
 // Whatever happens to the storage, the stars that show are the ones that were won.
 import random
 import test_tabs { BrowserTab, css, wait }
-import ../helpers { open_shop }
+import ../helpers { open_page, still_toes }
 import ../rules/challenge { Challenge }
 
 with test_tabs
@@ -42,8 +42,8 @@ test "two tabs keep the stars that a plain model does, whatever befalls their st
   var dice = random.new(each(1, 2, 3, 4, 5))
   dice.shuffle(edit steps)
 
-  tabs = [open_shop(), open_shop()]
-  for tab in tabs { tab.click("Wiggle") }
+  tabs = [open_page(), open_page()]
+  for tab in tabs { still_toes(tab) }
   var shown = [List<Challenge>(), List<Challenge>()], on_disk = List<Challenge>(), is_full = false
   for step in steps {
     which = dice.below(2)
@@ -54,7 +54,7 @@ test "two tabs keep the stars that a plain model does, whatever befalls their st
       }
       :reload => {
         tabs[which].reload()
-        tabs[which].click("Wiggle")
+        still_toes(tabs[which])
         shown[which] = on_disk
       }
       :fill_storage | :free_storage => {

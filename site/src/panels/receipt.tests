@@ -1,6 +1,7 @@
 import test_tabs { BrowserTab, css, wait }
 import ../helpers {
-  expect_in_sight, expect_in_view, look, open_day, open_shop, scroll_to, sell_and_move_on, words,
+  expect_in_sight, expect_in_view, look_and_leave_on, open_page, open_page_and_shop, scroll_to,
+  sell_and_move_on, still_toes, wall_total, words,
 }
 
 with test_tabs
@@ -8,9 +9,9 @@ with test_tabs
 fn receipt(tab: BrowserTab) -> Text { words(tab, "#receipt dd") }
 
 fn open_fooled() -> BrowserTab {
-  tab = open_day()
+  tab = open_page_and_shop()
   tab.type("Shoe size", "18")
-  look(tab)
+  look_and_leave_on(tab)
   expect words(tab, "#screen :is(.verdict, .gap)") == "Perfect fit | Looks like 15.0 mm"
   expect tab.count(css("#outline .verdict, #receipt")) == 0 and not tab.is_visible("Next customer")
   tab.click("Sell this pair")
@@ -36,7 +37,7 @@ test "a sale is final, and the next customer finds the tube where it was left (c
   wait(1950ms)
   expect words(tab, "#outline .verdict") == "Perfect fit" and tab.is_disabled("Sold")
   expect receipt(tab) == "9 | 15.0 mm | 6.0 mm | Too snug | 10 and 10½ | 1.90 glimmers"
-  expect words(tab, "#wall .total b") == "1.90"
+  expect wall_total(tab) == "1.90"
 
   tab.click("Next customer")
   wait(1s)
@@ -44,11 +45,11 @@ test "a sale is final, and the next customer finds the tube where it was left (c
   expect tab.is_focused(css("#customer h2")) and tab.count(css("#receipt")) == 0
   expect words(tab, "#controls .slider b") == "9½ · 182 mm | 150 mm | 160 mm"
   expect words(tab, ".locked p:first-child b") == "8 mm" and tab.is_visible("Switch the beam on")
-  expect words(tab, "#dose b") == "0.00 glimmers" and words(tab, "#wall .total b") == "1.90"
+  expect words(tab, "#dose b") == "0.00 glimmers" and wall_total(tab) == "1.90"
 }
 
 test "a pair can be sold without a look, and nobody follows the fifth customer" {
-  tab = open_day()
+  tab = open_page_and_shop()
   for _ in 0..4 { sell_and_move_on(tab) }
   tab.type("Shoe size", "20")
   tab.click("Sell this pair")
@@ -60,10 +61,10 @@ test "a pair can be sold without a look, and nobody follows the fifth customer" 
 test "from anywhere on the page, a sale is made beside the sliders and its receipt comes into view" {
   set_time_limit(120s)
   (width, height) = each((1366, 768), (1000, 720), (768, 1024), (390, 750), (360, 640), (320, 568))
-  tab = open_shop()
+  tab = open_page()
   tab.resize(width, height)
   expect_in_sight(tab, "#door", width, height)
-  tab.click("Wiggle")
+  still_toes(tab)
   tab.click("Open the shop")
   for turn, top in [0.0, 10_000.0, 400.0, 1200.0, 10_000.0] {
     if turn > 0 { tab.click("Next customer") }

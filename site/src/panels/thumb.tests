@@ -1,24 +1,25 @@
 import test_tabs { BrowserTab, css, wait }
 import ../helpers {
-  drawn, expect_in_sight, open_day, open_shop, open_window, press_in_place, rig, scroll_to,
-  scroll_until, scrolled, sell_and_move_on, stripe, words,
+  drawn, expect_in_sight, open_page, open_page_and_shop, open_with_still_toes, press_in_place,
+  scroll_to, scroll_until, scrolled, sell_and_move_on, set_worked_example, stripe, wall_total,
+  words,
 }
 
 with test_tabs
 
 test "the thumb finds the room, notices curled toes, and costs nothing" {
-  tab = open_shop()
-  rig(tab)
+  tab = open_page()
+  set_worked_example(tab)
   tab.click("Press with your thumb")
   wait(1s)
   expect words(tab, "#thumb .reading > *") == "2.0 mm | Pinching"
   expect tab.has_text(css("#thumb .feeling"), "Laid flat, they’d leave 2.0 mm.")
   expect stripe(tab, "thumb") == ("177", "5.0")
-  expect words(tab, "#wall .total b") == "0.00"
+  expect wall_total(tab) == "0.00"
 }
 
 test "a perfect gap that’s made by curling doesn’t fool the thumb" {
-  tab = open_shop()
+  tab = open_page()
   tab.click(css("#thumb .picture"))
   tab.type("Toe curl", "100")
   expect words(tab, "#thumb .reading > *") == "2.0 mm | Pinching"
@@ -27,7 +28,7 @@ test "a perfect gap that’s made by curling doesn’t fool the thumb" {
 }
 
 test "the thumb dents a good shoe until it’s lifted" {
-  tab = open_shop()
+  tab = open_page()
   tab.type("Shoe size", "23")
   tab.click("Press with your thumb")
   expect words(tab, "#thumb .feeling") == "Her toes are flat. There it is: room to wiggle."
@@ -39,7 +40,7 @@ test "the thumb dents a good shoe until it’s lifted" {
 }
 
 test "in every size, the thumb, the outline and her face agree on the fit" {
-  tab = open_shop()
+  tab = open_page()
   tab.click("Press with your thumb")
   for (size, label, room, verdict, saying) in [
     (17, "8½ · 174 mm", "−6.0", "Pinching", "a bigger pair"),
@@ -62,7 +63,7 @@ test "in every size, the thumb, the outline and her face agree on the fit" {
 }
 
 test "the thumb’s figure is the room with her toes flat, and its sentence has the gap that’s felt" {
-  tab = open_shop()
+  tab = open_page()
   tab.click("Press with your thumb")
   for (size, curl, reading, felt) in [
     ("19", "100", "2.0 mm | Pinching", "12.0"),
@@ -83,7 +84,7 @@ fn tenths_in(figure: Str) -> Int {
 
 test "in every size and curl, the thumb judges the figure that it shows, and feels the real gap" {
   set_time_limit(120s)
-  tab = open_shop()
+  tab = open_page()
   tab.click("Press with your thumb")
   for size in 17..=25 {
     tab.type("Shoe size", "{size}")
@@ -107,7 +108,7 @@ fn finding(tab: BrowserTab) -> Text { words(tab, "#thumb .reading > *, #thumbs-l
 
 test "only two customers a day can be thumbed before their sale (case 4)" {
   set_time_limit(120s)
-  tab = open_day()
+  tab = open_page_and_shop()
   expect words(tab, "#thumbs-left") == "Thumbs left 2"
   tab.click("Press with your thumb")
   expect finding(tab) == "1 | 10.0 mm | Too snug"
@@ -146,7 +147,7 @@ test "only two customers a day can be thumbed before their sale (case 4)" {
 
 test "on a phone, a tap on the thumb's picture brings its reading clear of the tray" {
   set_time_limit(120s)
-  tab = open_window(390, 750)
+  tab = open_with_still_toes(390, 750)
   tab.click("Open the shop")
   wait(1s)
   scroll_until(tab, "#thumb .picture", tab.bounding_box(css("#controls")).y)
@@ -162,7 +163,7 @@ test "on a phone, a tap on the thumb's picture brings its reading clear of the t
 
 test "so does a click on its button at a laptop's foot, which scrolls nothing if there's no need" {
   set_time_limit(120s)
-  tab = open_window(1366, 768)
+  tab = open_with_still_toes(1366, 768)
   scroll_until(tab, "#thumb .primary", 768.0)
   press_in_place(tab, "Press with your thumb", :mouse)
   expect finding(tab) == "2.0 mm | Pinching"
@@ -188,7 +189,7 @@ fn is_reading_in_sight(tab: BrowserTab, height: Int) -> Bool {
 test "from anywhere, a press scrolls only to show the reading, and nothing else scrolls at all" {
   set_time_limit(120s)
   (width, height) = each((320, 568), (390, 750), (844, 390), (900, 700), (768, 1024), (1366, 768))
-  tab = open_window(width, height)
+  tab = open_with_still_toes(width, height)
   for is_open in [false, true] {
     if is_open { tab.click("Open the shop") }
     tab.type("Shoe size", "17")  // The shortest shoe has the longest words.
@@ -225,7 +226,7 @@ test "from anywhere, a press scrolls only to show the reading, and nothing else 
 
 test "a refusal comes into sight at every press" {
   set_time_limit(120s)
-  tab = open_window(390, 750)
+  tab = open_with_still_toes(390, 750)
   tab.click("Open the shop")
   for _ in 0..2 {
     tab.click("Press with your thumb")

@@ -1,5 +1,5 @@
 import test_tabs { css, wait }
-import ../helpers { drawn, open_lit_shop, open_shop, rig, stripe, words }
+import ../helpers { drawn, open_page, open_with_beam_on, set_worked_example, stripe, words }
 import ../rules/optics { Tube }
 import ../rules/setup { Setup }
 import ./tracing { open_set_to, path_of }
@@ -7,8 +7,8 @@ import ./tracing { open_set_to, path_of }
 with test_tabs
 
 test "the cutaway shows the same two gaps as the other pictures" {
-  tab = open_lit_shop()
-  rig(tab)
+  tab = open_with_beam_on()
+  set_worked_example(tab)
   expect drawn(tab, "#cutaway .wedge", "d") == "M192.6,-90.0 L100.0,200.0 L218.3,-90.0"
   expect words(tab, "#cutaway .gap-rays") == "Looks like 25.7 mm"
   expect drawn(tab, "#cutaway .gap-mark", "d") == "M192.6,-90.0 v-22 H218.3 v22"
@@ -18,22 +18,22 @@ test "the cutaway shows the same two gaps as the other pictures" {
 }
 
 test "a thick sole lifts the foot and leaves the nails where they were" {
-  tab = open_lit_shop()
-  rig(tab)
+  tab = open_with_beam_on()
+  set_worked_example(tab)
   expect drawn(tab, "#cutaway .sole", "height") == "20"
   expect drawn(tab, "#cutaway [data-toe=big]", "d").ends_with("L168.5,-28.5")
   expect drawn(tab, "#cutaway .nail.front", "d").starts_with("M182.0,-1.0 ")
 }
 
 test "there are rays only while the beam is on" {
-  tab = open_lit_shop()
+  tab = open_with_beam_on()
   expect tab.count(css(".fan, .wedge")) == 2
   tab.click("Switch the beam off")
   expect tab.count(css(".fan, .fan-ray, .wedge, .bone-mark")) == 0
 }
 
 test "the camera starts on the shop, follows the beam in, and can turn back halfway" {
-  tab = open_shop()
+  tab = open_page()
   expect drawn(tab, "#cutaway svg", "viewBox") == "-330 -1000 1100 1364"
   tab.click("Switch the beam on")
   wait(2s)
@@ -46,7 +46,7 @@ test "the camera starts on the shop, follows the beam in, and can turn back half
 }
 
 test "the child’s face goes by the shoe, and not by the screen" {
-  tab = open_lit_shop()
+  tab = open_with_beam_on()
   tab.type("Toe curl", "50")
   expect words(tab, "#screen .verdict") == "Perfect fit" and tab.count(css(".mouth.sore")) == 1
   tab.type("Shoe size", "22")
@@ -54,7 +54,7 @@ test "the child’s face goes by the shoe, and not by the screen" {
 }
 
 test "the heel's shadow stops where the screen does" {
-  tab = open_lit_shop()
+  tab = open_with_beam_on()
   tab.type("Tube position", "260")
   tab.type("Tube depth", "160")
   expect drawn(tab, "#cutaway .bone-mark:nth-of-type(2)", "d").starts_with("M-60.0,-90.0 ")

@@ -1,7 +1,7 @@
 // The outline and the cutaway have to draw the one foot, and the screen the shadow of what they
 // draw.
 import test_tabs { BrowserTab, css }
-import ../helpers { drawn, stripe }
+import ../helpers { drawn, still_toes, stripe }
 import ../rules/space { Point }
 import ./shapes { Disc, Spot }
 import ./tracing {
@@ -46,7 +46,7 @@ test "every bone and toe is drawn where the posed foot has it" {
   set_time_limit(120s)
   setup = traced_setups[each(0..traced_setups.size)]
   tab = open_set_to(setup)
-  tab.click("Wiggle")
+  still_toes(tab)
   still = foot.pose(setup, none)
   for i, bone in still.bones {
     for (ball, is_front) in [(bone.back, false), (bone.front, true)] {
@@ -130,7 +130,7 @@ test "from every corner of the tube's travel, both pictures show what falls on t
   set_time_limit(120s)
   setup = Setup { sole: 4, tube: Tube { along: each(70, 260), depth: each(160, 280) } }
   tab = open_set_to(setup)
-  tab.click("Wiggle")
+  still_toes(tab)
   for i, bone in foot.pose(setup, none).bones {
     mark = "#cutaway .bone-mark:nth-of-type({i + 1})"
     back = Point { ..bone.back.center, x: bone.back.center.x - bone.back.radius }

@@ -1,5 +1,5 @@
 import test_tabs { css }
-import ../helpers { drawn, open_lit_shop, open_shop, rig, words }
+import ../helpers { drawn, open_page, open_with_beam_on, set_worked_example, words }
 import ../rules/foot
 import ./shapes { Spot }
 import ./tracing {
@@ -10,8 +10,8 @@ import ./tracing {
 with test_tabs
 
 test "a bone that's touched in one picture is followed through all three" {
-  tab = open_lit_shop()
-  rig(tab)
+  tab = open_with_beam_on()
+  set_worked_example(tab)
   picture = each("cutaway", "screen", "outline")
   tab.click(css("#{picture} [data-bone='Big toe, tip bone']"))
   expect tab.count(css(".followed")) == 3
@@ -27,9 +27,9 @@ test "a bone that's touched in one picture is followed through all three" {
 }
 
 test "a bone behind the tube throws its shadow backward" {
-  tab = open_lit_shop()
+  tab = open_with_beam_on()
   tab.type("Bone to follow", "Heel bone")
-  rig(tab)
+  set_worked_example(tab)
 
   // Its front is 45 mm behind the tube and 42 mm up, so it's moved by 45 × (290 / 242 − 1).
   expect tab.has_text(css("#ray-story"), "lands 8.9 mm behind it")
@@ -38,7 +38,7 @@ test "a bone behind the tube throws its shadow backward" {
 }
 
 test "a bone has no ray until the beam is on" {
-  tab = open_shop()
+  tab = open_page()
   tab.click(css("#outline [data-bone=Cuboid]"))
   expect tab.count(css(".ray")) == 0
     and tab.is_visible("Switch the beam on to follow this bone’s ray.")
@@ -85,7 +85,7 @@ test "every bone's ray runs from the tube, past that bone, to its shadow, in eve
 
 test "touching any bone follows that one" {
   set_time_limit(120s)
-  tab = open_lit_shop()
+  tab = open_with_beam_on()
   picture = each("cutaway", "screen", "outline")
   for bone in foot.pose(setups[0], none).bones {
     tab.click(css("#{picture} [data-bone='{bone.id.label()}']"))

@@ -1,6 +1,6 @@
 import random
 import test_tabs { BoundingBox, BrowserTab, css, wait }
-import ../helpers { drawn, open_lit_shop, rig, words }
+import ../helpers { drawn, open_with_beam_on, set_worked_example, still_toes, words }
 import ../rules/optics { Tube }
 import ../rules/setup { Setup }
 import ./shapes { Spot }
@@ -9,8 +9,8 @@ import ./tracing { drawn_setups, set_to }
 with test_tabs
 
 fn open_with_ruler() -> BrowserTab {
-  tab = open_lit_shop()
-  rig(tab)
+  tab = open_with_beam_on()
+  set_worked_example(tab)
   tab.click("Ruler")
   tab.click("Foot")
   wait(2s)
@@ -147,7 +147,7 @@ test "the keyboard moves either end of any ruler in any direction, and it reads 
 
 // From past the toes, a near tube throws the front nail's shadow 16.6 mm behind the bone's.
 fn open_on_overlap() -> BrowserTab {
-  tab = open_lit_shop()
+  tab = open_with_beam_on()
   tab.click("Ruler")
   tab.type("Shoe size", "17")
   tab.type("Sole thickness", "24")
@@ -247,7 +247,7 @@ test "the numbers are upright on an overlap, and after a drag from right to left
   set_time_limit(120s)
   expect_upright(open_on_overlap(), "screen")
 
-  tab = open_lit_shop()
+  tab = open_with_beam_on()
   tab.click("Ruler")
   wait(2s)
   measure(tab, "outline", (182.0, 0.0), (132.0, 0.0))
@@ -308,7 +308,7 @@ fn expect_nails_in_sight(tab: BrowserTab) {
 
 test "the front nail is in sight on an overlap, and under a 14 mm sole" {
   set_time_limit(120s)
-  tab = open_lit_shop()
+  tab = open_with_beam_on()
   tab.click("Ruler")
   tab.type("Sole thickness", "14")
   tab.type("Toe curl", "100")
@@ -324,9 +324,9 @@ test "the front nail is in sight on an overlap, and under a 14 mm sole" {
 
 test "a resting ruler leaves the front nail and the gap's figure in sight, and its label whole" {
   set_time_limit(120s)
-  tab = open_lit_shop()
+  tab = open_with_beam_on()
   tab.resize(each(360, 1366), 2400)
-  tab.click("Wiggle")
+  still_toes(tab)
   tab.click("Ruler")
   tab.click(each("Shop", "Foot", "Toes"))
   wait(2s)

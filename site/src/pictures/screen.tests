@@ -1,13 +1,13 @@
 import test_tabs { css, wait }
 import ../helpers {
-  Pointer, drawn, expect_in_sight, open_lit_shop, open_shop, open_window, press_in_place, rig,
-  scroll_until, scrolled, stripe, words,
+  drawn, expect_in_sight, open_page, open_with_beam_on, open_with_still_toes, press_in_place,
+  scroll_until, scrolled, set_worked_example, stripe, words,
 }
 
 with test_tabs
 
 test "the screen gives nothing away unless the beam is on" {
-  tab = open_shop()
+  tab = open_page()
   expect tab.count(css("#screen :is(.bone, .gap, .verdict)")) == 0
   tab.click("Look inside the shoe")
   expect tab.count(css("#screen .bone")) == 26 and words(tab, "#screen .verdict") == "Too snug"
@@ -18,7 +18,7 @@ test "the screen gives nothing away unless the beam is on" {
 
 test "on a tablet, the screen lights up where it is" {
   set_time_limit(120s)
-  tab = open_window(768, 1024)
+  tab = open_with_still_toes(768, 1024)
   for gap in ["10.1 mm", "20.5 mm"] {
     press_in_place(tab, "Look inside the shoe", :finger)
     wait(1s)
@@ -32,7 +32,7 @@ test "on a tablet, the screen lights up where it is" {
 test "so it does in a narrow window, and on a phone that's upright or on its side" {
   set_time_limit(120s)
   (width, height) = each((960, 1000), (390, 750), (320, 568), (844, 390))
-  tab = open_window(width, height)
+  tab = open_with_still_toes(width, height)
   scroll_until(tab, "#screen", 300.0)
   top = scrolled(tab)
   press_in_place(tab, "Look inside the shoe", if width == 960 { :mouse } else { :finger })
@@ -42,8 +42,8 @@ test "so it does in a narrow window, and on a phone that's upright or on its sid
 }
 
 test "the shadows are drawn where the worked example puts them" {
-  tab = open_lit_shop()
-  rig(tab)
+  tab = open_with_beam_on()
+  set_worked_example(tab)
   expect words(tab, "#screen .gap") == "Looks like 25.7 mm"
   expect words(tab, "#screen .verdict") == "Too big"
   expect stripe(tab, "screen") == ("192.6", "25.7")
@@ -56,8 +56,8 @@ test "the shadows are drawn where the worked example puts them" {
 }
 
 test "with the tube past the toes, the bone seems to poke out of the shoe" {
-  tab = open_lit_shop()
-  rig(tab)
+  tab = open_with_beam_on()
+  set_worked_example(tab)
   tab.type("Tube position", "260")
 
   // The nail lands at 260 − 78 × 290 / 201 = 147.5, and the bone at 260 − 87 × 290 / 228.5 = 149.6.

@@ -1,13 +1,13 @@
 import test_tabs { css, wait }
-import ../helpers { open_lit_shop }
+import ../helpers { open_with_beam_on, still_toes }
 
 with test_tabs
 
 test "every gap, and every figure for one, is whole in its picture at the sliders' ends" {
   set_time_limit(120s)
-  tab = open_lit_shop()
+  tab = open_with_beam_on()
   tab.resize(each(375, 1280), 2400)
-  tab.click("Wiggle")
+  still_toes(tab)
   tab.click("Ruler")
   tab.click(each("Foot", "Toes"))
   wait(2s)

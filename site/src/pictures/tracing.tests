@@ -2,7 +2,7 @@
 // millimeters, and shares no arithmetic with the page.
 import random
 import test_tabs { BrowserTab, wait }
-import ../helpers { drawn, open_day, open_lit_shop, sell_and_move_on }
+import ../helpers { drawn, open_page_and_shop, open_with_beam_on, sell_and_move_on }
 import ../rules/customer { first_customers }
 import ../rules/optics { Tube }
 import ../rules/setup { Setup }
@@ -63,7 +63,7 @@ pub fn set_to(tab: BrowserTab, setup: Setup) {
 
 // The toes are left in the middle of a wiggle.
 pub fn open_set_to(setup: Setup) -> BrowserTab {
-  tab = if setup.foot == 180 { open_lit_shop() } else { open_on_customer(setup) }
+  tab = if setup.foot == 180 { open_with_beam_on() } else { open_on_customer(setup) }
   set_to(tab, setup)
   wait(400ms)
   tab
@@ -72,7 +72,7 @@ pub fn open_set_to(setup: Setup) -> BrowserTab {
 // She's been sold a pair, so that every picture shows her foot.
 fn open_on_customer(setup: Setup) -> BrowserTab {
   turn = first_customers.find_where(her => her.foot == setup.foot) else panic("no such customer")
-  tab = open_day()
+  tab = open_page_and_shop()
   for _ in 0..turn { sell_and_move_on(tab) }
   tab.click("Sell this pair")
   tab.click("Switch the beam on")

@@ -1,11 +1,11 @@
 import test_tabs { css, wait }
-import ../helpers { open_shop }
+import ../helpers { open_page }
 
 with test_tabs
 
 test "dragging the tube moves its sliders, as far as its travel allows" {
   set_time_limit(120s)
-  tab = open_shop()
+  tab = open_page()
   cutaway = css("#cutaway svg")
   tab.point_at(cutaway, 155.0, 245.0)
   tab.pointer_down()
@@ -19,7 +19,7 @@ test "dragging the tube moves its sliders, as far as its travel allows" {
 
 test "a finger can drag the tube, and pick it up again after an interruption" {
   set_time_limit(120s)
-  tab = open_shop()
+  tab = open_page()
   tab.resize(1280, 700)
   cutaway = css("#cutaway svg")
   tab.finger_down(cutaway, 150.0, 240.0)
@@ -33,7 +33,7 @@ test "a finger can drag the tube, and pick it up again after an interruption" {
 
 test "the tube keeps up with the pointer once the camera has moved in" {
   set_time_limit(120s)
-  tab = open_shop()
+  tab = open_page()
   tab.click("Foot")
   wait(2s)
   cutaway = css("#cutaway svg")

@@ -1,5 +1,5 @@
-import test_tabs { BrowserTab, css, wait }
-import ../helpers { drawn, open_day, open_shop, sell_and_move_on, words }
+import test_tabs { BrowserTab, css }
+import ../helpers { drawn, open_page, open_page_and_shop, sell_and_move_on, words }
 
 with test_tabs
 
@@ -39,7 +39,7 @@ fn expect_covered(tab: BrowserTab) {
 
 test "nothing but the lit screen shows her foot until the sale (case 3)" {
   set_time_limit(120s)
-  tab = open_shop()
+  tab = open_page()
   tab.resize(800, 2400)
   tab.click("Ruler")
   tab.type("Bone to follow", "Big toe, tip bone")
@@ -67,7 +67,7 @@ test "nothing but the lit screen shows her foot until the sale (case 3)" {
 
 test "before the sale, the screen's bones can be touched and its ruler moved, and no others" {
   set_time_limit(120s)
-  tab = open_day()
+  tab = open_page_and_shop()
   tab.click("Switch the beam on")
   tab.click(css("#screen [data-bone=Cuboid]"))
   expect tab.value("Bone to follow") == "Cuboid" and tab.count(css("#screen .ray")) == 1

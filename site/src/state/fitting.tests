@@ -1,6 +1,6 @@
 // The settings in the address.
 import test_tabs { BrowserTab, css, role, wait }
-import ../helpers { open_at, open_shop, rig, scroll_to, words }
+import ../helpers { open_page, open_page_at, scroll_to, set_worked_example, still_toes, words }
 
 with test_tabs
 
@@ -20,17 +20,17 @@ fn address_soon(tab: BrowserTab) -> Text {
 }
 
 test "the address follows the sliders, once one has moved (case 1)" {
-  tab = open_shop()
+  tab = open_page()
   wait(2s)
   expect tab.address() == "/"
-  rig(tab)
+  set_worked_example(tab)
   expect address_soon(tab) == "/?size=9.5&sole=20&tube=100&depth=200&curl=30"
   tab.type("Shoe size", "20")
   expect address_soon(tab) == "/?size=10&sole=20&tube=100&depth=200&curl=30"
 }
 
 test "an address's settings start the page, and count toward a challenge (case 2)" {
-  tab = open_at("/?size=11&sole=24&tube=260&depth=160&curl=0")
+  tab = open_page_at("/?size=11&sole=24&tube=260&depth=160&curl=0")
   expect sliders(tab) == "22 24 260 160 0"
   expect words(tab, "#outline .gap") == "Really 14.0 mm"
   expect words(tab, "#outline .verdict") == "Perfect fit"
@@ -45,7 +45,7 @@ test "an address's settings start the page, and count toward a challenge (case 2
 }
 
 test "the address has the curl that was set, and not what a short shoe forces (case 3)" {
-  tab = open_shop()
+  tab = open_page()
   tab.type("Toe curl", "20")
   tab.type("Shoe size", "17")
   expect tab.is_visible("forced to 60%")
@@ -57,29 +57,29 @@ test "the address has the curl that was set, and not what a short shoe forces (c
 }
 
 test "a mangled address gives what it can, with no message (case 4)" {
-  tab = open_at("/?hat=red&depth=200&size=10.25&sole=&tube=abc&curl=-1")
+  tab = open_page_at("/?hat=red&depth=200&size=10.25&sole=&tube=abc&curl=-1")
   expect sliders(tab) == "19 6 150 200 0"
-  expect tab.screen().lines()[1..] == open_at("/?depth=200").screen().lines()[1..]
+  expect tab.screen().lines()[1..] == open_page_at("/?depth=200").screen().lines()[1..]
   tab.type("Sole thickness", "12")
   expect address_soon(tab) == "/?size=9.5&sole=12&tube=150&depth=200&curl=0"
 }
 
 test "the ends of each range are taken, and nothing beyond them (case 5)" {
-  expect readings(open_at("/?size=12.5&sole=24&tube=70&depth=280&curl=100"))
+  expect readings(open_page_at("/?size=12.5&sole=24&tube=70&depth=280&curl=100"))
     == "12½ · 206 mm | 24 mm | 70 mm | 280 mm | 100%"
-  expect sliders(open_at("/?size=8.5&sole=4&tube=260&depth=160&curl=0")) == "17 4 260 160 0"
-  expect readings(open_at("/?size=13&sole=3&tube=261&depth=159&curl=101")) == usual_start
-  expect readings(open_at("/?size=11.0&sole=08&tube=1e2&depth=99999999999999999999999&curl=%"))
+  expect sliders(open_page_at("/?size=8.5&sole=4&tube=260&depth=160&curl=0")) == "17 4 260 160 0"
+  expect readings(open_page_at("/?size=13&sole=3&tube=261&depth=159&curl=101")) == usual_start
+  expect readings(open_page_at("/?size=11.0&sole=08&tube=1e2&depth=99999999999999999999999&curl=%"))
     == usual_start
-  expect sliders(open_at("/?sole=12&sole=20")) == "19 12 150 240 0"
+  expect sliders(open_page_at("/?sole=12&sole=20")) == "19 12 150 240 0"
 }
 
 test "a change doesn't scroll, move the focus or add a step for Back (case 6)" {
   set_time_limit(120s)
-  tab = open_at("/?sole=9")
+  tab = open_page_at("/?sole=9")
   tab.visit("/")
   tab.resize(390, 750)
-  tab.click("Wiggle")
+  still_toes(tab)
   tab.focus("Shoe size")
   scroll_to(tab, 1200.0)
   top = tab.bounding_box(css("h1")).y
@@ -107,7 +107,7 @@ test "a change doesn't scroll, move the focus or add a step for Back (case 6)" {
 
 test "a few quick changes reach the address at once, and the last of very many within a second" {
   set_time_limit(120s)
-  tab = open_shop()
+  tab = open_page()
   for along in 71..=260 {
     tab.type("Tube position", "{along}")
     expect along > 100 or tab.address() == "/?size=9.5&sole=6&tube={along}&depth=240&curl=0"
@@ -119,7 +119,7 @@ test "a few quick changes reach the address at once, and the last of very many w
 }
 
 test "each tab has its own address and settings (case 7)" {
-  (first, second) = (open_at("/?size=10"), open_at("/?size=12"))
+  (first, second) = (open_page_at("/?size=10"), open_page_at("/?size=12"))
   first.type("Sole thickness", "14")
   expect address_soon(first) == "/?size=10&sole=14&tube=150&depth=240&curl=0"
   expect sliders(second) == "24 6 150 240 0" and second.address() == "/?size=12"
@@ -127,7 +127,7 @@ test "each tab has its own address and settings (case 7)" {
 
 test "the address stays as it was opened through all that isn't a change of setting" {
   set_time_limit(120s)
-  tab = open_at("/?hat=red&sole=08&tube=260#top")
+  tab = open_page_at("/?hat=red&sole=08&tube=260#top")
   tab.point_at(css("#cutaway svg"), 255.0, 240.0)
   tab.pointer_down()
   tab.point_at(css("#cutaway svg"), 280.0, 240.0)  // The tube is already at the end of its travel.
@@ -140,27 +140,27 @@ test "the address stays as it was opened through all that isn't a change of sett
 }
 
 test "a setting that's put back leaves all five in the address, and nothing else" {
-  tab = open_at("/?hat=red#top")
+  tab = open_page_at("/?hat=red#top")
   tab.type("Sole thickness", "7")
   tab.type("Sole thickness", "6")
   expect address_soon(tab) == "/?size=9.5&sole=6&tube=150&depth=240&curl=0"
 }
 
 test "a change of address leaves the beam, the thumb, the tools and the hint as they were" {
-  tab = open_shop()
+  tab = open_page()
   for control in ["Switch the beam on", "Press with your thumb", "Ruler", "Hint"] {
     tab.click(control)
   }
 
   before = tab.texts(css("button[aria-pressed=true], #beam, #thumb .primary, .aside"))
-  rig(tab)
+  set_worked_example(tab)
   wait(1s)
   expect tab.texts(css("button[aria-pressed=true], #beam, #thumb .primary, .aside")) == before
 }
 
 test "the address keeps the usual child through a day, and tells nothing of a customer" {
   opened = "/?curl=50&size=11"
-  tab = open_at(opened)
+  tab = open_page_at(opened)
   tab.click("Open the shop")
   for size in ["17", "25"] {
     tab.type("Shoe size", size)

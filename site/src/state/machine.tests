@@ -1,7 +1,7 @@
 import random
 import sim { always }
 import test_tabs { BrowserTab, wait }
-import ../helpers { open_shop, words }
+import ../helpers { open_page, still_toes, wall_total }
 
 with test_tabs
 
@@ -27,7 +27,7 @@ test "two tabs keep the exposure that a plain model does, whatever befalls their
   var shuffler = random.new(each(1, 2, 3, 4, 5, 6, 7, 8))
   shuffler.shuffle(edit steps)
 
-  tabs = [open_shop(), open_shop()]
+  tabs = [open_page(), open_page()]
   for tab in tabs { tab.set_frame_rate(1) }
   var shown = [0, 0], on_disk = 0, is_full = false
   for step in steps {
@@ -69,30 +69,20 @@ test "two tabs keep the exposure that a plain model does, whatever befalls their
       expect tabs[0].stored(:local, "exposure") == "\{\"sparks\":{on_disk * 10}\}"
     }
 
-    for i, tab in tabs {
-      expect words(tab, "#wall .total b") == "0.{shown[i].zero_pad(2)}"
-    }
+    for i, tab in tabs { expect wall_total(tab) == "0.{shown[i].zero_pad(2)}" }
   }
-}
-
-fn total(tab: BrowserTab) -> Text { words(tab, "#wall .total b") }
-
-// With the toes still there are no frames to run, so a long wait is quick.
-fn open_still_shop() -> BrowserTab {
-  tab = open_shop()
-  tab.click("Wiggle")
-  tab
 }
 
 test "the count doesn't fall, even for a moment, when a long look ends" {
   set_time_limit(120s)
-  tab = open_still_shop()
+  tab = open_page()
+  still_toes(tab)
   tab.type("Tube depth", "160")
   tab.click("Switch the beam on")
   wait(129_950ms)
-  expect total(tab) == "101.40"
+  expect wall_total(tab) == "101.40"
   always(
-    () => total(tab) == "101.40",
+    () => wall_total(tab) == "101.40",
     () => {
       tab.click("Switch the beam off")
       wait(2s)
@@ -104,14 +94,14 @@ test "the count doesn't fall, even for a moment, when a long look ends" {
 
 test "a page that's left alone for eleven minutes never switches its beam on" {
   set_time_limit(120s)
-  tab = open_shop()
+  tab = open_page()
   tab.set_frame_rate(1)
   wait(11m)
-  expect tab.is_visible("Switch the beam on") and total(tab) == "0.00"
+  expect tab.is_visible("Switch the beam on") and wall_total(tab) == "0.00"
 }
 
 fn hundredths(tab: BrowserTab) -> Int {
-  total(tab).replace(".", "").to_int() else panic("the wall shows no count")
+  wall_total(tab).replace(".", "").to_int() else panic("the wall shows no count")
 }
 
 // Everything that a visitor can do with the beam off, apart from switching it on.
@@ -139,7 +129,8 @@ fn potter_about(tab: BrowserTab) {
 // low and high, and stops the saves, which leaves a count that falls nothing to come back from.
 test "however high the count, it never falls, and only a look lights the beam or raises it" {
   set_time_limit(120s)
-  tab = open_still_shop()
+  tab = open_page()
+  still_toes(tab)
   sparks = each(0, 1 << 55)
   tab.store(:local, "exposure", "\{\"sparks\":{sparks}\}")
   tab.set_storage_full(true)
