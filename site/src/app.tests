@@ -75,7 +75,7 @@ test "at 1366×768 the first screen has the pictures, the sliders and the tools"
   for part in first_screen { expect_in_view(tab, part, 1366, 768) }
 }
 
-test "so does that of any wide window that's 720 px high or more" {
+test "in any wide window from 720 px high, the first screen has the pictures, sliders and tools" {
   set_time_limit(120s)
   tab = open_page()
   still_toes(tab)

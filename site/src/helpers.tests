@@ -1,5 +1,5 @@
 // What the page tests share: opening the page, using it, reading it, and scrolling and pointing.
-import test_tabs { BrowserTab, css, open_tab, wait }
+import test_tabs { BrowserTab, css, open_tab, role, wait }
 
 // The toes wiggle at every frame, so a low frame rate keeps the tests quick.
 pub fn open_page_at(address: Str) -> BrowserTab {
@@ -63,9 +63,22 @@ pub fn sell_and_move_on(tab: BrowserTab) {
   tab.click("Next customer")
 }
 
+pub fn win_by_thumb(tab: BrowserTab) {
+  tab.click(role(:tab, "Rule of thumb"))
+  tab.type("Shoe size", "22")
+  tab.click("Press with your thumb")
+  expect medals_after_a_moment(tab) == "1234★"
+  tab.click("Lift your thumb")
+}
+
 pub fn words(tab: BrowserTab, selector: Str) -> Text { tab.texts(css(selector)).join(" | ") }
 
 pub fn wall_total(tab: BrowserTab) -> Text { words(tab, "#wall .total b") }
+
+pub fn medals_after_a_moment(tab: BrowserTab) -> Text {
+  wait(1s)
+  tab.texts(css(".medal")).join("")
+}
 
 pub fn drawn(tab: BrowserTab, selector: Str, attribute: Str) -> Text {
   tab.attribute(css(selector), attribute) else panic("the attribute isn't there")

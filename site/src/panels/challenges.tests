@@ -1,12 +1,7 @@
-import test_tabs { BrowserTab, css, role, wait }
-import ../helpers { open_page, open_with_beam_on, words }
+import test_tabs { css, role, wait }
+import ../helpers { medals_after_a_moment, open_page, open_with_beam_on, win_by_thumb, words }
 
 with test_tabs
-
-fn medals_after_a_moment(tab: BrowserTab) -> Text {
-  wait(1s)
-  tab.texts(css(".medal")).join("")
-}
 
 test "following the hints wins all five, and near misses don't" {
   tab = open_page()
@@ -119,36 +114,29 @@ test "an answer to two challenges has to be held for each" {
   expect medals_after_a_moment(tab) == "★23★5" and tab.count(css(".medal.earned")) == 2
 }
 
-fn win_by_thumb(tab: BrowserTab) {
-  tab.click(role(:tab, "Rule of thumb"))
-  tab.type("Shoe size", "22")
-  tab.click("Press with your thumb")
-  expect medals_after_a_moment(tab) == "1234★"
-  tab.click("Lift your thumb")
-}
-
-test "a star that couldn't be saved is saved once there's room, or as the page closes" {
-  tab = open_page()
-  tab.set_storage_full(true)
-  win_by_thumb(tab)
-  tab.set_storage_full(false)
-  if each(true, false) { wait(1s) } else { tab.close() }
-  expect medals_after_a_moment(open_page()) == "1234★"
-}
-
-test "a tab that hasn't heard of a star doesn't take it away by saving its own" {
-  tab = open_page()
-  win_by_thumb(tab)
-  tab.store(:local, "progress", `{"won":["lost_sale"]}`)
-  expect medals_after_a_moment(tab) == "12★4★"
-  tab.reload()
-  expect medals_after_a_moment(tab) == "12★4★"
-}
-
 test "a lesson that stays on show doesn't vouch for the shoe that she has on now" {
   tab = open_page()
   win_by_thumb(tab)
   tab.type("Shoe size", "17")
   expect words(tab, "#outline .verdict") == "Pinching"
   expect words(tab, ".aside") == "You found her size, and your thumb didn’t turn a single tile."
+}
+
+test "no star is won during a day, even by an answer that was being held as it began" {
+  tab = open_page()
+  tab.click(role(:tab, "Rule of thumb"))
+  tab.type("Shoe size", "22")
+  tab.click("Press with your thumb")
+  wait(500ms)
+  tab.click("Open the shop")
+  tab.type("Shoe size", "20")
+  tab.click("Press with your thumb")
+  expect words(tab, "#thumb .verdict") == "Perfect fit"
+  wait(2s)
+  tab.click("Close the shop")
+  wait(2s)
+  expect words(tab, ".medal") == "1 | 2 | 3 | 4 | 5"
+  tab.click("Press with your thumb")
+  wait(1s)
+  expect words(tab, ".medal") == "1 | 2 | 3 | 4 | ★"
 }

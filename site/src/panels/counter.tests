@@ -1,4 +1,4 @@
-import test_tabs { BrowserTab, css, role, wait }
+import test_tabs { BrowserTab, css, wait }
 import ../helpers {
   look_and_leave_on, open_page, open_page_and_shop, open_with_beam_on, set_worked_example,
   wall_total, words,
@@ -19,7 +19,7 @@ test "the first customer comes in size 9½, with the beam off, the thumb up and 
   expect tab.count(css("#controls input")) == 3 and tab.count(css("#challenge")) == 0
 }
 
-test "closing the shop brings back the usual child as she was left (case 7)" {
+test "closing the shop brings back the usual child as she was left" {
   tab = open_page()
   tab.type("Shoe size", "22")
   tab.type("Sole thickness", "14")
@@ -39,32 +39,13 @@ test "closing the shop brings back the usual child as she was left (case 7)" {
   expect tab.is_visible(css("#challenge")) and wall_total(tab) == "0.34"
 }
 
-test "a reload ends the day, and the wall loses nothing (case 7)" {
+test "a reload ends the day, and the wall loses nothing" {
   tab = open_page_and_shop()
   look_and_leave_on(tab)
   tab.reload()
   expect tab.is_visible("Open the shop") and tab.count(css("#customer")) == 0
   expect wall_total(tab) == "0.34"
   expect tab.stored_keys(:local) == ["exposure"]
-}
-
-test "no star is won during a day, even by an answer that was being held as it began" {
-  tab = open_page()
-  tab.click(role(:tab, "Rule of thumb"))
-  tab.type("Shoe size", "22")
-  tab.click("Press with your thumb")
-  wait(500ms)
-  tab.click("Open the shop")
-  tab.type("Shoe size", "20")
-  tab.click("Press with your thumb")
-  expect words(tab, "#thumb .verdict") == "Perfect fit"
-  wait(2s)
-  tab.click("Close the shop")
-  wait(2s)
-  expect words(tab, ".medal") == "1 | 2 | 3 | 4 | 5"
-  tab.click("Press with your thumb")
-  wait(1s)
-  expect words(tab, ".medal") == "1 | 2 | 3 | 4 | ★"
 }
 
 fn dose(tab: BrowserTab) -> Text { words(tab, "#dose b") }
@@ -83,7 +64,7 @@ test "her dose starts from nothing, whatever the wall says, and grows with each 
   expect dose(tab) == "0.42 glimmers" and wall_total(tab) == "0.76"
 }
 
-test "another tab's looks reach the wall and not her dose, even at the same time (case 8)" {
+test "another tab's looks reach the wall and not her dose, even at the same time" {
   set_time_limit(120s)
   (shop, other) = (open_page_and_shop(), open_page())
   is_together = each(false, true)

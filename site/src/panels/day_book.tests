@@ -22,7 +22,7 @@ fn serve(tab: BrowserTab, sizes: [Int], fitting: fn(Int)) {
   }
 }
 
-test "a day of trusting the screen fits nobody (case 5)" {
+test "a day of trusting the screen fits nobody" {
   set_time_limit(120s)
   tab = open_page_and_shop()
   serve(tab, [18, 20, 17, 18, 20], _ => look_and_leave_on(tab))
@@ -42,7 +42,7 @@ test "a day of trusting the screen fits nobody (case 5)" {
   expect words(tab, ".medal") == "1 | 2 | 3 | 4 | 5"
 }
 
-test "a day in the dark fits everybody (case 6)" {
+test "a day in the dark fits everybody" {
   set_time_limit(120s)
   tab = open_page_and_shop()
   serve(tab, [20, 24, 19, 21, 23], turn => if turn < 2 { tab.click("Press with your thumb") })

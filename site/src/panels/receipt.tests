@@ -18,7 +18,7 @@ fn open_fooled() -> BrowserTab {
   tab
 }
 
-test "the screen fools the clerk, and the receipt tells the truth (case 1)" {
+test "the screen fools the clerk, and the receipt tells the truth" {
   tab = open_fooled()
   wait(1s)
   expect tab.is_visible("Switch the beam on") and tab.is_focused(css("#receipt"))
@@ -29,7 +29,7 @@ test "the screen fools the clerk, and the receipt tells the truth (case 1)" {
   expect words(tab, ".cause-room small") == "Its length, less the 172 mm of her foot."
 }
 
-test "a sale is final, and the next customer finds the tube where it was left (case 2)" {
+test "a sale is final, and the next customer finds the tube where it was left" {
   tab = open_fooled()
   tab.type("Shoe size", "20")
   tab.type("Tube depth", "160")

@@ -106,7 +106,7 @@ test "in every size and curl, the thumb judges the figure that it shows, and fee
 
 fn finding(tab: BrowserTab) -> Text { words(tab, "#thumb .reading > *, #thumbs-left b") }
 
-test "only two customers a day can be thumbed before their sale (case 4)" {
+test "only two customers a day can be thumbed before their sale" {
   set_time_limit(120s)
   tab = open_page_and_shop()
   expect words(tab, "#thumbs-left") == "Thumbs left 2"
@@ -161,7 +161,7 @@ test "on a phone, a tap on the thumb's picture brings its reading clear of the t
   expect_in_sight(tab, "#thumb .reading", 390, 750)
 }
 
-test "so does a click on its button at a laptop's foot, which scrolls nothing if there's no need" {
+test "on a laptop, a click on the thumb's button shows its reading, and scrolls only if it must" {
   set_time_limit(120s)
   tab = open_with_still_toes(1366, 768)
   scroll_until(tab, "#thumb .primary", 768.0)

@@ -29,7 +29,7 @@ test "on a tablet, the screen lights up where it is" {
   }
 }
 
-test "so it does in a narrow window, and on a phone that's upright or on its side" {
+test "in a narrow window, and on a phone that's upright or on its side, the screen lights in place" {
   set_time_limit(120s)
   (width, height) = each((960, 1000), (390, 750), (320, 568), (844, 390))
   tab = open_with_still_toes(width, height)

@@ -37,7 +37,7 @@ fn expect_covered(tab: BrowserTab) {
   expect not tab.has_text(css("#ledger"), "184") and not tab.has_text(css("#tools"), "mm")
 }
 
-test "nothing but the lit screen shows her foot until the sale (case 3)" {
+test "nothing but the lit screen shows her foot until the sale" {
   set_time_limit(120s)
   tab = open_page()
   tab.resize(800, 2400)

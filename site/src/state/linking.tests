@@ -1,4 +1,3 @@
-// The settings in the address.
 import test_tabs { BrowserTab, css, role, wait }
 import ../helpers { open_page, open_page_at, scroll_to, set_worked_example, still_toes, words }
 
@@ -19,7 +18,7 @@ fn address_soon(tab: BrowserTab) -> Text {
   tab.address()
 }
 
-test "the address follows the sliders, once one has moved (case 1)" {
+test "the address follows the sliders, once one has moved" {
   tab = open_page()
   wait(2s)
   expect tab.address() == "/"
@@ -29,7 +28,7 @@ test "the address follows the sliders, once one has moved (case 1)" {
   expect address_soon(tab) == "/?size=10&sole=20&tube=100&depth=200&curl=30"
 }
 
-test "an address's settings start the page, and count toward a challenge (case 2)" {
+test "an address's settings start the page, and count toward a challenge" {
   tab = open_page_at("/?size=11&sole=24&tube=260&depth=160&curl=0")
   expect sliders(tab) == "22 24 260 160 0"
   expect words(tab, "#outline .gap") == "Really 14.0 mm"
@@ -44,7 +43,7 @@ test "an address's settings start the page, and count toward a challenge (case 2
   expect words(tab, ".medal") == "1 | 2 | ★ | 4 | 5"
 }
 
-test "the address has the curl that was set, and not what a short shoe forces (case 3)" {
+test "the address has the curl that was set, and not what a short shoe forces" {
   tab = open_page()
   tab.type("Toe curl", "20")
   tab.type("Shoe size", "17")
@@ -56,7 +55,7 @@ test "the address has the curl that was set, and not what a short shoe forces (c
   expect words(tab, "#outline .gap") == "Really 16.0 mm, toes curled"
 }
 
-test "a mangled address gives what it can, with no message (case 4)" {
+test "a mangled address gives what it can, with no message" {
   tab = open_page_at("/?hat=red&depth=200&size=10.25&sole=&tube=abc&curl=-1")
   expect sliders(tab) == "19 6 150 200 0"
   expect tab.screen().lines()[1..] == open_page_at("/?depth=200").screen().lines()[1..]
@@ -64,7 +63,7 @@ test "a mangled address gives what it can, with no message (case 4)" {
   expect address_soon(tab) == "/?size=9.5&sole=12&tube=150&depth=200&curl=0"
 }
 
-test "the ends of each range are taken, and nothing beyond them (case 5)" {
+test "the ends of each range are taken, and nothing beyond them" {
   expect readings(open_page_at("/?size=12.5&sole=24&tube=70&depth=280&curl=100"))
     == "12½ · 206 mm | 24 mm | 70 mm | 280 mm | 100%"
   expect sliders(open_page_at("/?size=8.5&sole=4&tube=260&depth=160&curl=0")) == "17 4 260 160 0"
@@ -74,7 +73,7 @@ test "the ends of each range are taken, and nothing beyond them (case 5)" {
   expect sliders(open_page_at("/?sole=12&sole=20")) == "19 12 150 240 0"
 }
 
-test "a change doesn't scroll, move the focus or add a step for Back (case 6)" {
+test "a change doesn't scroll, move the focus or add a step for Back" {
   set_time_limit(120s)
   tab = open_page_at("/?sole=9")
   tab.visit("/")
@@ -118,7 +117,7 @@ test "a few quick changes reach the address at once, and the last of very many w
   expect address_soon(tab) == "/?size=9.5&sole=6&tube=260&depth=240&curl=0"
 }
 
-test "each tab has its own address and settings (case 7)" {
+test "each tab has its own address and settings" {
   (first, second) = (open_page_at("/?size=10"), open_page_at("/?size=12"))
   first.type("Sole thickness", "14")
   expect address_soon(first) == "/?size=10&sole=14&tube=150&depth=240&curl=0"

@@ -1,10 +1,28 @@
 // Whatever happens to the storage, the stars that show are the ones that were won.
 import random
 import test_tabs { BrowserTab, css, wait }
-import ../helpers { open_page, still_toes }
+import ../helpers { medals_after_a_moment, open_page, still_toes, win_by_thumb }
 import ../rules/challenge { Challenge }
 
 with test_tabs
+
+test "a star that couldn't be saved is saved once there's room, or as the page closes" {
+  tab = open_page()
+  tab.set_storage_full(true)
+  win_by_thumb(tab)
+  tab.set_storage_full(false)
+  if each(true, false) { wait(1s) } else { tab.close() }
+  expect medals_after_a_moment(open_page()) == "1234★"
+}
+
+test "a tab that hasn't heard of a star doesn't take it away by saving its own" {
+  tab = open_page()
+  win_by_thumb(tab)
+  tab.store(:local, "progress", `{"won":["lost_sale"]}`)
+  expect medals_after_a_moment(tab) == "12★4★"
+  tab.reload()
+  expect medals_after_a_moment(tab) == "12★4★"
+}
 
 type Step = win(Challenge) | reload | fill_storage | free_storage | spoil(Text?)
 
