@@ -11,6 +11,14 @@ import sys
 import threading
 import time
 
+# Sets a slider or a list by its label. A slider that's still held hasn't reported a "change" yet.
+SET_FIELD = """(label, value, { isHeld } = {}) => {
+    const field = document.querySelector(`[aria-label="${label}"]`)
+    field.value = value
+    field.dispatchEvent(new Event("input", { bubbles: true }))
+    if (!isHeld) field.dispatchEvent(new Event("change", { bubbles: true }))
+}"""
+
 
 class QuietHandler(http.server.SimpleHTTPRequestHandler):
     def log_message(self, *_):
@@ -92,6 +100,12 @@ class Chromium:
 
     def click(self, selector):
         self.run(f"document.querySelector({selector!r}).click()")
+
+    def set_field(self, label, value):
+        self.run(f"({SET_FIELD})({label!r}, {value!r})")
+
+    def still_toes(self):
+        self.click("#tools [role=switch]")
 
 
 def becomes_true(condition):

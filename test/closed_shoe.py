@@ -10,9 +10,9 @@ import json
 import tempfile
 from itertools import zip_longest
 
-from chromium import Chromium, serve_site
+from chromium import SET_FIELD, Chromium, serve_site
 
-PLAY = """(async () => {
+PLAY = """(async setField => {
     // The same days come on every run.
     let seed = 1957
     crypto.getRandomValues = array => {
@@ -28,9 +28,7 @@ PLAY = """(async () => {
         await wait(0)
     }
     const set = async (label, value) => {
-        const field = find(`[aria-label="${label}"]`)
-        field.value = value
-        for (const name of ["input", "change"]) field.dispatchEvent(new Event(name, { bubbles: true }))
+        setField(label, value)
         await wait(0)
     }
 
@@ -62,7 +60,6 @@ PLAY = """(async () => {
         return { dark, lit, foot, curl: find(".locked p:last-child b").textContent }
     }
 
-    find("#tools [role=switch]").click()
     await click("Ruler")
     await set("Bone to follow", "Big toe, tip bone")
     await wait(1500)
@@ -83,13 +80,14 @@ PLAY = """(async () => {
         }
     }
     return JSON.stringify([firsts, doubles])
-})()"""
+})"""
 
 address = serve_site()
 with tempfile.TemporaryDirectory(ignore_cleanup_errors=True) as profile:
     with Chromium(profile) as browser:
         browser.open(address)
-        firsts, doubles = json.loads(browser.run(PLAY))
+        browser.still_toes()
+        firsts, doubles = json.loads(browser.run(f"{PLAY}({SET_FIELD})"))
 
 assert [her["foot"] for her in firsts] == [172, 184, 168, 177, 181]
 for first, double in zip(firsts, doubles):

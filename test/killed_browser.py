@@ -14,7 +14,7 @@ address = serve_site()
 with tempfile.TemporaryDirectory(ignore_cleanup_errors=True) as profile:
     with Chromium(profile) as browser:
         browser.open(address)
-        browser.click("#tools [role=switch]")
+        browser.still_toes()
 
         # Chromium first writes its storage to disk after five seconds, and then not for a minute.
         browser.click("#beam")
@@ -22,11 +22,7 @@ with tempfile.TemporaryDirectory(ignore_cleanup_errors=True) as profile:
         browser.click("#beam")
         browser.click("[role=tab]:last-of-type")
         browser.click("#thumb .primary")
-        browser.run("""
-            const size = document.querySelector("[aria-label='Shoe size']")
-            size.value = 22
-            size.dispatchEvent(new Event("input", { bubbles: true }))
-        """)
+        browser.set_field("Shoe size", 22)
         assert becomes_true(lambda: browser.text(".medal") == "1234★"), "no star was won"
         time.sleep(8)
         before = shown(browser)

@@ -39,7 +39,7 @@ address = serve_site()
 with tempfile.TemporaryDirectory(ignore_cleanup_errors=True) as profile:
     with Chromium(profile) as browser:
         browser.open(address)
-        browser.click("#tools [role=switch]")
+        browser.still_toes()
         for device in devices:
             before = float(browser.text("#wall .total b"))
             seconds = browser.run(f"{LOOK}({json.dumps(device)})")
