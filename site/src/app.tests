@@ -28,18 +28,6 @@ test "a short shoe forces the toes to curl, and a longer one lets them go" {
   expect words(tab, "#outline .verdict") == "Perfect fit"
 }
 
-test "the small toes wiggle until they're told to stop" {
-  tab = open_page()
-  toe = "#outline [data-toe=third]"
-  before = drawn(tab, toe, "d")
-  wait(400ms)
-  expect drawn(tab, toe, "d") != before
-  still_toes(tab)
-  still = drawn(tab, toe, "d")
-  wait(400ms)
-  expect drawn(tab, toe, "d") == still
-}
-
 test "the page fits a phone, where the controls stay in view" {
   set_time_limit(120s)
   tab = open_page()

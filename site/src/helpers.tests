@@ -135,6 +135,14 @@ pub fn press_at(tab: BrowserTab, place: (F64, F64), pointer: Pointer) {
   }
 }
 
+pub fn press_twice(tab: BrowserTab, button: Str, pointer: Pointer, gap: Duration) {
+  place = middle_of(tab, button)
+  press_at(tab, place, pointer)
+  wait(gap)
+  press_at(tab, place, pointer)
+  wait(1s)
+}
+
 pub fn press_in_place(tab: BrowserTab, target: Str, pointer: Pointer) {
   press_at(tab, middle_of(tab, target), pointer)
 }

@@ -1,5 +1,7 @@
 import test_tabs { css, role, wait }
-import ../helpers { medals_after_a_moment, open_page, open_with_beam_on, win_by_thumb, words }
+import ../helpers {
+  medals_after_a_moment, open_page, open_with_beam_on, sell_and_move_on, win_by_thumb, words,
+}
 
 with test_tabs
 
@@ -139,4 +141,20 @@ test "no star is won during a day, even by an answer that was being held as it b
   tab.click("Press with your thumb")
   wait(1s)
   expect words(tab, ".medal") == "1 | 2 | 3 | 4 | ★"
+}
+
+test "no star is won after a sale, though her shoe is uncovered and the screen lies" {
+  set_time_limit(120s)
+  tab = open_page()
+  tab.click(role(:tab, "The perfect lie"))
+  tab.click("Open the shop")
+  sell_and_move_on(tab)
+  tab.type("Shoe size", "20")
+  tab.click("Sell this pair")
+  tab.click("Switch the beam on")
+  wait(2s)
+  expect words(tab, "#screen :is(.verdict, .gap)") == "Perfect fit | Looks like 15.8 mm"
+  expect words(tab, "#outline .verdict") == "Pinching"
+  tab.click("Close the shop")
+  expect medals_after_a_moment(tab) == "12345"
 }

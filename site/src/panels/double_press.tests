@@ -1,18 +1,10 @@
 import test_tabs { BrowserTab, css, wait }
 import ../helpers {
-  Pointer, middle_of, open_with_still_toes, press_at, scroll_until, scrolled, sell_and_move_on,
-  words,
+  Pointer, middle_of, open_with_still_toes, press_at, press_twice, scroll_until, scrolled,
+  sell_and_move_on, words,
 }
 
 with test_tabs
-
-fn press_twice(tab: BrowserTab, button: Str, pointer: Pointer, gap: Duration) {
-  place = middle_of(tab, button)
-  press_at(tab, place, pointer)
-  wait(gap)
-  press_at(tab, place, pointer)
-  wait(1s)
-}
 
 test "a double click opens the shop or closes it, and two slow clicks do both" {
   set_time_limit(120s)

@@ -1,8 +1,8 @@
 import test_tabs { BrowserTab, css, wait }
 import ../helpers {
-  drawn, expect_in_sight, open_page, open_page_and_shop, open_with_still_toes, press_in_place,
-  scroll_to, scroll_until, scrolled, sell_and_move_on, set_worked_example, stripe, wall_total,
-  words,
+  drawn, expect_in_sight, expect_in_view, open_page, open_page_and_shop, open_with_still_toes,
+  press_in_place, press_twice, scroll_to, scroll_until, scrolled, sell_and_move_on,
+  set_worked_example, stripe, wall_total, words,
 }
 
 with test_tabs
@@ -143,6 +143,51 @@ test "only two customers a day can be thumbed before their sale" {
   expect tab.count(css("#refusal")) == 0
   tab.click("Press with your thumb")
   expect finding(tab) == "0 | 5.0 mm | Pinching"
+}
+
+test "a double press of the thumb presses and lifts, and spends one thumb" {
+  set_time_limit(120s)
+  tab = open_with_still_toes(1366, 768)
+  tab.click("Open the shop")
+  wait(1s)
+  scroll_until(tab, "#thumb", 768.0)
+  expect_in_view(tab, "#thumb", 1366, 768)
+  expect words(tab, ".allowance") == "2 thumbs left today. One covers a customer in every size."
+  press_twice(tab, "Press with your thumb", :mouse, 150ms)
+  expect tab.is_visible("Press with your thumb") and tab.count(css("#thumb .reading")) == 0
+  expect words(tab, ".allowance") == "1 thumb left today. She’s covered, in every size."
+}
+
+test "the thumb stays down through a sale, and is up for the next customer" {
+  set_time_limit(120s)
+  tab = open_page_and_shop()
+  tab.click("Press with your thumb")
+  tab.click("Sell this pair")
+  expect words(tab, "#receipt dd").starts_with("9½ | ")
+  expect tab.is_visible("Lift your thumb") and finding(tab) == "1 | 10.0 mm | Too snug"
+  expect words(tab, ".allowance") == "1 thumb left today. After a sale, the thumb is free."
+  tab.click("Next customer")
+  expect tab.is_visible("Press with your thumb") and finding(tab) == "1"
+  expect words(tab, ".allowance") == "1 thumb left today. One covers a customer in every size."
+}
+
+test "a refusal ends with the day, and the next day has two thumbs" {
+  set_time_limit(120s)
+  tab = open_page_and_shop()
+  for _ in 0..2 {
+    tab.click("Press with your thumb")
+    sell_and_move_on(tab)
+  }
+
+  tab.click("Press with your thumb")
+  expect tab.count(css("#refusal, .allowance, #thumbs-left")) == 3
+  tab.click("Close the shop")
+  expect tab.count(css("#refusal, .allowance, #thumbs-left")) == 0
+  tab.click("Press with your thumb")
+  expect finding(tab) == "2.0 mm | Pinching"
+  tab.click("Open the shop")
+  expect tab.is_visible("Press with your thumb") and finding(tab) == "2"
+  expect words(tab, ".allowance") == "2 thumbs left today. One covers a customer in every size."
 }
 
 test "on a phone, a tap on the thumb's picture brings its reading clear of the tray" {

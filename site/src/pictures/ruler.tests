@@ -1,6 +1,9 @@
 import random
 import test_tabs { BoundingBox, BrowserTab, css, wait }
-import ../helpers { drawn, open_with_beam_on, set_worked_example, still_toes, words }
+import ../helpers {
+  drawn, open_page_and_shop, open_with_beam_on, sell_and_move_on, set_worked_example, still_toes,
+  words,
+}
 import ../rules/optics { Tube }
 import ../rules/setup { Setup }
 import ./shapes { Spot }
@@ -59,6 +62,24 @@ test "the ruler measures anywhere, and stays there until it's put away" {
   expect tab.count(css(".ruler")) == 0
   tab.click("Ruler")
   expect reading(tab, "outline") == "Ruler: 9.0 mm"
+}
+
+test "a ruler that's been moved outlasts a customer, until it's put away" {
+  set_time_limit(120s)
+  tab = open_page_and_shop()
+  tab.click("Switch the beam on")
+  tab.click("Ruler")
+  expect words(tab, ".segmented [aria-pressed=true]") == "Toes"
+  tab.press_in(css("#screen svg"), "right")
+  expect words(tab, "#screen .label") == "Looks like 20.5 mm | Ruler: 21.5 mm"
+
+  sell_and_move_on(tab)
+  tab.click("Switch the beam on")
+  expect words(tab, "#screen .label") == "Looks like 10.3 mm | Ruler: 21.5 mm"
+  tab.click("Ruler")
+  expect words(tab, ".segmented [aria-pressed=true]") == "Foot"
+  tab.click("Ruler")
+  expect reading(tab, "screen") == "Ruler: 10.3 mm"
 }
 
 test "a tap on a bone leaves the ruler alone" {
