@@ -21,6 +21,7 @@ import ./state/clerking
 import ./state/fitting
 import ./state/machine
 import ./state/metering
+import ./state/saving
 import ./state/stars
 
 // The page makes one meter, as it starts, so there's no lower one to put in its place.
@@ -30,7 +31,7 @@ claim never uses Meter.new except [metering.only_meter]
 // and every count that's taken in was read from the storage.
 claim never uses Exposure.pulse except [metering.pulse]
 claim never uses metering.pulse except [machine.fire_pulses]
-claim before Exposure.catch_up(_, count) { machine.stored_count returned count }
+claim before Exposure.catch_up(_, count) { saving.stored_count returned count }
 
 // Only a BeamButton starts the beam's timer. Two other functions ask if it's running, or stop it.
 claim never uses machine.switch_on except [beam_button.BeamButton]
@@ -40,14 +41,15 @@ claim never uses machine.fire_pulses except [machine.switch_on, machine.beam, ma
 // doesn't, so this keeps out a task in the button's own view.
 claim before machine.fire_pulses() { beam_button.flipped returned :on }
 
-// Only a held answer earns a star.
+// Only a held answer earns a star, and any other comes from the storage.
 claim never uses Progress.add except [stars.give]
 claim never uses stars.give except [challenges.award]
+claim never uses stars.catch_up except [saving.reconcile_stars]
 
 // Apart from its stars, the page saves only the count that it shows.
-claim never uses Storage.set except [machine.save, stars.save]
-claim never uses machine.save except [machine.reconcile_with]
-claim before machine.save(_, count) { count == metering.spent() }
+claim never uses Storage.set except [saving.save_count, saving.save_stars]
+claim never uses saving.save_count except [saving.reconcile_count_with]
+claim before saving.save_count(_, count) { count == metering.spent() }
 
 // The page changes its address only to a link that it made, and never adds a step for Back.
 claim never uses Nav except [Nav.replace]
@@ -58,27 +60,6 @@ claim before clerking.start_day() { raise_shield called }
 claim before clerking.sell() { raise_shield called }
 claim before clerking.next_customer() { raise_shield called }
 claim before clerking.close() { raise_shield called }
-
-fn reconcile() {
-  machine.reconcile()
-  stars.reconcile()
-}
-
-// Nothing tells the page when there's room again, or what it missed while it was frozen.
-task keep_reconciling {
-  loop {
-    await sleep(1s)
-    reconcile()
-  }
-}
-
-// A save on "pagehide" would do too, but hangs the next test in the simulated browser.
-task save_on_leaving {
-  loop {
-    await Window.wait_for(["beforeunload"])
-    reconcile()
-  }
-}
 
 view Page() {
   <main class="light">

@@ -1,4 +1,4 @@
-import test_tabs { TabStorageArea, css, open_blank_tab, wait }
+import test_tabs { css }
 import ./helpers {
   drawn, expect_in_view, open_page, open_page_and_shop, sell_and_move_on, set_worked_example,
   still_toes, stripe, words,
@@ -94,30 +94,4 @@ test "random use breaks nothing in a day, even at its end" {
 test "random use breaks nothing" {
   set_time_limit(120s)
   open_page().run_random_steps(40)
-}
-
-// Only :unsent outlasts a browser that's killed, as test/killed_browser.py shows.
-test "all that's saved is in two areas, and comes back if either is found spoiled" {
-  set_time_limit(120s)
-  tab = open_page()
-  tab.type("Tube position", "130")
-  tab.type("Sole thickness", "20")
-  tab.click("Switch the beam on")
-  wait(950ms)
-  keys = tab.stored_keys(:local)
-  texts = keys.map(key => tab.stored(:local, key))
-
-  // With its storage full, this page can't put anything back before it goes.
-  tab.set_storage_full(true)
-  (spoiled, text) = (each(TabStorageArea.local, :unsent), each(some("damaged"), none))
-  for key in keys { tab.store(spoiled, key, text) }
-  tab.close()
-
-  next = open_blank_tab()
-  next.set_storage_full(false)
-  next.visit("/")
-  expect words(next, "#wall .total b, .medal.earned") == "0.34 | ★"
-  for area in [TabStorageArea.local, :unsent] {
-    expect keys.map(key => next.stored(area, key)) == texts
-  }
 }

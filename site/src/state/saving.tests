@@ -1,6 +1,6 @@
 import random
-import test_tabs { wait }
-import ../helpers { look_and_switch_off, open_page, open_with_beam_on, wall_total }
+import test_tabs { TabStorageArea, open_blank_tab, wait }
+import ../helpers { look_and_switch_off, open_page, open_with_beam_on, wall_total, words }
 
 with test_tabs
 
@@ -186,5 +186,31 @@ test "two tabs keep the exposure that a plain model does, whatever befalls their
     }
 
     for i, tab in tabs { expect wall_total(tab) == "0.{shown[i].zero_pad(2)}" }
+  }
+}
+
+// Only :unsent outlasts a browser that's killed, as test/killed_browser.py shows.
+test "all that's saved is in two areas, and comes back if either is found spoiled" {
+  set_time_limit(120s)
+  tab = open_page()
+  tab.type("Tube position", "130")
+  tab.type("Sole thickness", "20")
+  tab.click("Switch the beam on")
+  wait(950ms)
+  keys = tab.stored_keys(:local)
+  texts = keys.map(key => tab.stored(:local, key))
+
+  // With its storage full, this page can't put anything back before it goes.
+  tab.set_storage_full(true)
+  (spoiled, text) = (each(TabStorageArea.local, :unsent), each(some("damaged"), none))
+  for key in keys { tab.store(spoiled, key, text) }
+  tab.close()
+
+  next = open_blank_tab()
+  next.set_storage_full(false)
+  next.visit("/")
+  expect words(next, "#wall .total b, .medal.earned") == "0.34 | ★"
+  for area in [TabStorageArea.local, :unsent] {
+    expect keys.map(key => next.stored(area, key)) == texts
   }
 }
