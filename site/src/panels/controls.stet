@@ -10,6 +10,7 @@ import ../rules/space { mm }
 import ../state/clerking
 import ../state/fitting { move_tube }
 import ../state/machine
+import ../state/usual_child
 import ./beam_button { BeamButton }
 import ./double_press { raise_shield }
 
@@ -38,7 +39,7 @@ pub view Controls() {
         most={most_sole}
         at={now.sole}
         ends={("thin", "thick")}
-        on.slide={fitting.set_sole(value)}
+        on.slide={usual_child.set_sole(value)}
       />
     }
     <Slider
@@ -67,7 +68,7 @@ pub view Controls() {
         most={most_curl}
         at={now.curl}
         ends={("flat", "scrunched")}
-        on.slide={fitting.set_curl(value)}
+        on.slide={usual_child.set_curl(value)}
       />
     }
     if clerking.today is some(day) { <Sell is_sold={day.is_sold()}/> }

@@ -3,9 +3,9 @@ import ../rules/customer { draw_customers, first_customers }
 import ../rules/day { Day }
 import ../rules/optics { Tube }
 import ../rules/setup { HalfSizes }
-import ./fitting
 import ./machine
 import ./metering
+import ./usual_child
 
 pub var today: Day? = none
 var has_opened = false
@@ -23,7 +23,7 @@ pub live dose = if @today is some(day) { day.doses(metering.own_sparks())[day.tu
 
 pub fn start_day() {
   machine.switch_off()
-  fitting.lift_usual_thumb()
+  usual_child.lift_thumb()
   customers = if @has_opened { draw_customers() } else { first_customers }
   @today = Day(customers, metering.own_sparks())
   @has_opened = true

@@ -1,5 +1,4 @@
-// The usual child's settings, which are kept in the address. She waits here, just as she was left,
-// while the shop is open.
+// Reads and writes the settings in the page's address.
 //
 // Don't import Stet's router. It stops the page from opening if the address has a user name in it.
 import page { Nav }
@@ -10,22 +9,17 @@ import ../rules/setup { Setup }
 // only twice a second.
 const most_quick_writes = 40
 
-pub var usual = read_link(Window.address())
 var recent_writes = 0
 
-// Until a setting changes, the address stays as it was opened.
-pub fn set_usual(setup: Setup) {
-  if setup == @usual { return }
-  @usual = setup
-  write_address()
-}
+pub fn read_address() -> Setup { read_link(Window.address()) }
 
-action write_address() {
-  skip if running
+// A write that's waiting for its turn gives way to a newer one.
+pub action write_address(setup: Setup) {
+  restart if running
 
   await until @recent_writes < most_quick_writes
   @recent_writes += 1
-  Nav.replace(link_to(@usual))
+  Nav.replace(link_to(setup))
 }
 
 task forget_writes {
@@ -37,11 +31,10 @@ task forget_writes {
   }
 }
 
-// A `#` that's typed into the address makes a step for Back, and each step has its own settings.
-task follow_history {
-  loop {
-    await Window.wait_for(["popstate"])
-    write_address.stop()
-    @usual = read_link(Window.address())
-  }
+// Waits for Back or Forward, and gives the settings of the step that it comes to. The page makes no
+// such steps, but a `#` that's typed into the address does.
+pub fn next_step() -> Setup {
+  await Window.wait_for(["popstate"])
+  write_address.stop()
+  read_address()
 }
