@@ -58,21 +58,6 @@ h2 { font-family: var(--font-heading); font-style: italic; font-weight: 700; let
 
 main { --secondary: var(--pale-mint); --muted: var(--pale-mint); --accent: var(--mint) }
 
-.verdict {
-  padding: 1px 10px;
-  border: 1.5px solid var(--ink);
-  border-radius: 99px;
-  color: var(--ink);
-  font-size: 0.85rem;
-  font-weight: 700;
-  white-space: nowrap;
-}
-
-.verdict-pinching { background: var(--deep-pink); color: white }
-.verdict-snug { background: #ffdfae }
-.verdict-perfect { background: var(--deep-mint); color: white }
-.verdict-loose { background: #d3e6fb }
-
 /* The page scrolls by whole pixels, which would leave a sliver of a control out of view. */
 html { scroll-padding-block: 1px }
 

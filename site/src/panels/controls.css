@@ -56,7 +56,7 @@ section {
   .verdicts p { display: flex; gap: 6px; align-items: center; height: 1.5em; font-size: 0.8rem; white-space: nowrap }
   .verdicts p:last-child { grid-column: 2 }
   .dose { color: var(--deep-lilac); font-variant-numeric: tabular-nums }
-  .verdict { padding: 0 7px; font-size: inherit; line-height: 1.3 }
+  .verdicts :global(.verdict) { padding: 0 7px; font-size: inherit; line-height: 1.3 }
 
   .slider, .locked { gap: 0; font-size: 0.8rem }
   .ends { display: none }

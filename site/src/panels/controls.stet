@@ -11,6 +11,7 @@ import ../state/clerking
 import ../state/fitting { move_tube }
 import ../state/machine
 import ../state/usual_child
+import ./badge { Badge }
 import ./beam_button { BeamButton }
 import ./double_press { raise_shield }
 
@@ -90,7 +91,7 @@ view Verdicts() {
 }
 
 view Judgment(whose: Str, verdict: Verdict) {
-  <p><b>{whose}</b><span class="verdict verdict-{verdict.name}">{verdict.label}</span></p>
+  <p><b>{whose}</b><Badge verdict={verdict}/></p>
 }
 
 // Its class brings this file's styles to another file's button.

@@ -1,13 +1,11 @@
 // What was sold to the customer who's in the shop, and how it really fits.
 import icons { Icon }
 import ../rules/day { Day }
-import ../rules/exposure { glimmers_text }
-import ../rules/fit
-import ../rules/setup { Setup, size_text }
-import ../rules/space { length_text }
 import ../state/clerking
+import ./badge { Badge }
 import ./counter
 import ./double_press { raise_shield }
+import ./entry { Entry }
 
 pub view Receipt(day: Day) {
   task come_into_view {
@@ -16,19 +14,17 @@ pub view Receipt(day: Day) {
   }
 
   sale = day.sales.get(day.turn) else return
-  verdict = fit.true_verdict(sale.setup)
+  sold = Entry(day.girl(), sale, clerking.dose)
 
   <section class="plaque" id="receipt" tabindex="-1" aria-labelledby="receipt-title">
-    <h2 id="receipt-title">"{day.girl().first_name}’s receipt"</h2>
+    <h2 id="receipt-title">"{sold.customer}’s receipt"</h2>
     <dl>
-      <Line name="Size sold">{size_text(sale.setup.size)}</Line>
-      <Line name="On the screen">{length_text(fit.apparent_gap(sale.setup))}</Line>
-      <Line name="Room, toes flat">{length_text(fit.room(sale.setup))}</Line>
-      <Line name="True fit">
-        <span class="verdict verdict-{verdict.name}">{verdict.label}</span>
-      </Line>
-      <Line name="Perfect sizes">{perfect_sizes_text(sale.setup)}</Line>
-      <Line name="Her dose">"{glimmers_text(clerking.dose)} glimmers"</Line>
+      <Line name="Size sold">{sold.size}</Line>
+      <Line name="On the screen">{sold.screen_gap}</Line>
+      <Line name="Room, toes flat">{sold.room}</Line>
+      <Line name="True fit"><Badge verdict={sold.verdict}/></Line>
+      <Line name="Perfect sizes">{sold.perfect_sizes}</Line>
+      <Line name="Her dose">"{sold.dose} glimmers"</Line>
     </dl>
     if not day.is_over() {
       <button
@@ -46,8 +42,4 @@ pub view Receipt(day: Day) {
 
 view Line(name: Str, children: view()) {
   <div><dt>{name}</dt><dd>children()</dd></div>
-}
-
-pub fn perfect_sizes_text(setup: Setup) -> Text {
-  fit.perfect_sizes(setup).map(size => size_text(size)).join(" and ")
 }

@@ -11,6 +11,7 @@ import ../rules/shoe
 import ../rules/space { Point, length_text, mm }
 import ../state/clerking
 import ../state/fitting
+import ./badge { Badge }
 
 pub view Thumb() {
   verdict = fit.true_verdict(fitting.current)
@@ -35,7 +36,7 @@ pub view Thumb() {
           <p class="measure">"Room with her toes flat"</p>
           <p class="reading" id="reading">
             <b>{length_text(fit.room(fitting.current))}</b>
-            <span class="verdict verdict-{verdict.name}">{verdict.label}</span>
+            <Badge verdict={verdict}/>
           </p>
           <p class="feeling">{knuckles(fitting.current)} {advice(verdict)}</p>
         } else if clerking.today?.thumb == :refused {

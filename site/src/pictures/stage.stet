@@ -1,4 +1,5 @@
 // The frame that each of the three pictures is drawn in, with its title and its gap.
+import ../panels/badge { Badge }
 import ../rules/fit { Verdict }
 import ../state/fitting
 import ../state/measuring
@@ -11,9 +12,7 @@ pub view Stage(picture: Picture, verdict: Verdict? = none, children: view()) {
   <figure class="plaque stage-{picture.name}" id={picture.name}>
     <figcaption>
       <h2>{picture.title}</h2>
-      if verdict is some(given) {
-        <span class="verdict verdict-{given.name}">{given.label}</span>
-      }
+      if verdict is some(given) { <Badge verdict={given}/> }
     </figcaption>
     <svg
       viewBox={viewing.frame(picture).view_box()}
