@@ -13,7 +13,7 @@ import ../state/machine
 import ../state/usual_child
 import ./badge { Badge }
 import ./beam_button { BeamButton }
-import ./double_press { raise_shield }
+import ./shop_button { ShopButton }
 
 pub view Controls() {
   now = fitting.current
@@ -102,19 +102,12 @@ view BeamSwitch() {
   </BeamButton>
 }
 
-// "Next customer" is on the receipt and not here, where a double click would make a second sale.
+// As with BeamSwitch, its class brings this file's styles.
 view Sell(is_sold: Bool) {
-  <button
-    id="sell"
-    disabled={is_sold}
-    on.click={
-      raise_shield(event)
-      clerking.sell()
-    }
-  >
+  <ShopButton id="sell" class="sell" step={:sell} disabled={is_sold}>
     <Icon name={icons.receipt_text}/>
     if is_sold { "Sold" } else { "Sell this pair" }
-  </button>
+  </ShopButton>
 }
 
 // A customer's sole and curl have no sliders, since even a disabled one would show where it's set.

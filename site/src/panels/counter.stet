@@ -5,38 +5,17 @@ import ../rules/day { Day }
 import ../rules/exposure { glimmers_text }
 import ../state/clerking
 import ./challenges { Challenges }
-import ./double_press { raise_shield }
+import ./shop_button { ShopButton }
 
+// The door's class brings this file's styles to another file's button.
 pub view Counter() {
   <div class="counter" id="counter">
     if clerking.today is some(day) { <Serving day={day}/> } else { <Challenges/> }
-    <button
-      id="door"
-      on.click={
-        raise_shield(event)
-        if clerking.is_open { clerking.close() } else { start_day() }
-      }
-    >
+    <ShopButton id="door" class="door" step={if clerking.is_open { :close } else { :start_day }}>
       <Icon name={icons.store}/>
       if clerking.is_open { "Close the shop" } else { "Open the shop" }
-    </button>
+    </ShopButton>
   </div>
-}
-
-pub fn start_day() {
-  clerking.start_day()
-  greet()
-}
-
-pub fn next_customer() {
-  clerking.next_customer()
-  greet()
-}
-
-// The page has changed around the button that called her in, so the focus and the view go to her.
-fn greet() {
-  Window.focus("customer-name")
-  Window.scroll_into_view("counter")
 }
 
 view Serving(day: Day) {

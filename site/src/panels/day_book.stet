@@ -6,9 +6,8 @@ import ../rules/day { Day }
 import ../rules/exposure { glimmers_text }
 import ../state/metering
 import ./badge { Badge }
-import ./counter
-import ./double_press { raise_shield }
 import ./entry { Entry }
+import ./shop_button { ShopButton }
 
 // The book keeps the order in which they came.
 const columns = [
@@ -30,15 +29,9 @@ pub view DayBook(day: Day) {
         <b>"{@entries.count(row => row.verdict == :perfect)} of {customers_per_day}"</b>
       </p>
       <p>"Total dose: "<b>"{glimmers_text(@doses.sum())} glimmers"</b></p>
-      <button
-        class="primary"
-        on.click={
-          raise_shield(event)
-          counter.start_day()
-        }
-      >
+      <ShopButton class="primary" step={:start_day}>
         <Icon name={icons.sunrise}/>"Another day"
-      </button>
+      </ShopButton>
     </div>
     <data_table.Table table={@book} label="The day’s receipts">
       view cell(row, field) {

@@ -3,9 +3,8 @@ import icons { Icon }
 import ../rules/day { Day }
 import ../state/clerking
 import ./badge { Badge }
-import ./counter
-import ./double_press { raise_shield }
 import ./entry { Entry }
+import ./shop_button { ShopButton }
 
 pub view Receipt(day: Day) {
   task come_into_view {
@@ -27,15 +26,9 @@ pub view Receipt(day: Day) {
       <Line name="Her dose">"{sold.dose} glimmers"</Line>
     </dl>
     if not day.is_over() {
-      <button
-        class="primary"
-        on.click={
-          raise_shield(event)
-          counter.next_customer()
-        }
-      >
+      <ShopButton class="primary" step={:next_customer}>
         "Next customer"<Icon name={icons.arrow_right}/>
-      </button>
+      </ShopButton>
     }
   </section>
 }
