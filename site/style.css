@@ -60,15 +60,3 @@ main { --secondary: var(--pale-mint); --muted: var(--pale-mint); --accent: var(-
 
 /* The page scrolls by whole pixels, which would leave a sliver of a control out of view. */
 html { scroll-padding-block: 1px }
-
-/* Whatever gets the focus is scrolled clear of the tray of controls. Those in the tray count as
-   being that much higher, so that the browser sees no need to scroll to them. */
-@media (width < 1000px) and (height >= 540px) {
-  html { --tray: 176px; scroll-padding-bottom: var(--tray) }
-  #controls :is(input, button) { scroll-margin-block: var(--tray) calc(-1 * var(--tray)) }
-}
-
-/* The tray has one row fewer here. */
-@media (640px <= width < 1000px) {
-  html { --tray: 132px }
-}

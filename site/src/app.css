@@ -33,6 +33,7 @@ hgroup p { color: var(--ink) }
 footer { display: flex; flex-wrap: wrap; gap: 10px 36px; padding: 16px 24px; font-size: 0.92rem }
 footer p { flex: 1 1 260px }
 
+/* At this width the controls become a tray (panels/tray.css). */
 @media (width < 1000px) {
   main { display: flex; flex-direction: column; gap: 8px; padding: 8px }
   header { grid-template-columns: minmax(0, 1fr); gap: 8px }

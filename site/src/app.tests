@@ -28,30 +28,6 @@ test "a short shoe forces the toes to curl, and a longer one lets them go" {
   expect words(tab, "#outline .verdict") == "Perfect fit"
 }
 
-test "the page fits a phone, where the controls stay in view" {
-  set_time_limit(120s)
-  tab = open_page()
-  tab.resize(375, 700)
-  tab.click("Look inside the shoe")
-  tab.click("Press with your thumb")
-  expect not tab.overflows_horizontally(css("html"))
-  expect not tab.overflows_horizontally(css("#controls"))
-  tray = tab.bounding_box(css("#controls"))
-  expect tray.height < 170.0 and tray.y + tray.height <= 700.0
-}
-
-test "at every width that has a tray of controls, it's low and its words fit" {
-  set_time_limit(120s)
-  tab = open_page()
-  still_toes(tab)
-  tab.type("Shoe size", each("17", "25"))
-  for width in [320, 340, 360, 368, 375, 390, 412, 480, 520, 540, 640, 700, 768, 880, 999] {
-    tab.resize(width, 640)
-    expect tab.bounding_box(css("#controls")).height < 170.0
-    expect not tab.overflows_horizontally(css("html, #controls, #controls .name, #beam"))
-  }
-}
-
 const first_screen = ["#cutaway", "#screen", "#outline", "#controls", "#tools", "#door"]
 
 test "at 1366×768 the first screen has the pictures, the sliders and the tools" {

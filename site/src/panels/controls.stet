@@ -1,7 +1,5 @@
 // The machine's switches and sliders.
 import icons { Icon }
-import ../rules/exposure { glimmers_text }
-import ../rules/fit { Verdict }
 import ../rules/optics { Along, Depth, Tube, least_along, least_depth, most_along, most_depth }
 import ../rules/setup {
   Curl, HalfSizes, Setup, Sole, least_size, least_sole, most_curl, most_size, most_sole, size_text,
@@ -11,15 +9,15 @@ import ../state/clerking
 import ../state/fitting { move_tube }
 import ../state/machine
 import ../state/usual_child
-import ./badge { Badge }
 import ./beam_button { BeamButton }
 import ./shop_button { ShopButton }
+import ./tray { Tray }
 
+// Another control may add a row to the tray, and tray.css says what has to change then.
 pub view Controls() {
   now = fitting.current
 
-  <section class="plaque" id="controls" aria-label="Controls">
-    <Verdicts/>
+  <Tray>
     <BeamSwitch/>
     <Slider
       label="Shoe size"
@@ -73,25 +71,7 @@ pub view Controls() {
       />
     }
     if clerking.today is some(day) { <Sell is_sold={day.is_sold()}/> }
-  </section>
-}
-
-// In a narrow window, the pictures that carry these are seldom in view.
-view Verdicts() {
-  <div class="verdicts">
-    if machine.is_on {
-      <Judgment whose="Clerk says" verdict={fit.screen_verdict(fitting.current)}/>
-    }
-    if clerking.is_covered {
-      <p><b>"Her dose"</b><span class="dose">"{glimmers_text(clerking.dose)} glimmers"</span></p>
-    } else {
-      <Judgment whose="True fit" verdict={fit.true_verdict(fitting.current)}/>
-    }
-  </div>
-}
-
-view Judgment(whose: Str, verdict: Verdict) {
-  <p><b>{whose}</b><Badge verdict={verdict}/></p>
+  </Tray>
 }
 
 // Its class brings this file's styles to another file's button.

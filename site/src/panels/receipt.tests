@@ -3,6 +3,7 @@ import ../helpers {
   expect_in_sight, expect_in_view, look_and_leave_on, open_page, open_page_and_shop, scroll_to,
   sell_and_move_on, still_toes, wall_total, words,
 }
+import ./tray { expect_low_tray, has_tray }
 
 with test_tabs
 
@@ -78,7 +79,7 @@ test "from anywhere on the page, a sale is made beside the sliders and its recei
     wait(1s)
     expect_in_sight(tab, "#receipt", width, height)
     expect_in_view(tab, "#controls input", width, height)
-    expect width >= 1000 or tab.bounding_box(css("#controls")).height < 170.0
+    if has_tray(width, height) { expect_low_tray(tab) }
     expect not tab.overflows_horizontally(
       css("html, #controls, #controls :is(.name, p, button), #customer, #receipt div")
     )

@@ -1,6 +1,5 @@
 // The last panel, which measures the fit with no rays at all.
 import icons { Icon }
-import page
 import ../pictures/picture { from_side }
 import ../pictures/side { ShodFoot }
 import ../rules/day { Day }
@@ -12,6 +11,7 @@ import ../rules/space { Point, length_text, mm }
 import ../state/clerking
 import ../state/fitting
 import ./badge { Badge }
+import ./tray
 
 pub view Thumb() {
   verdict = fit.true_verdict(fitting.current)
@@ -53,16 +53,7 @@ action toggle() {
 
   fitting.toggle_thumb()
   await next_draw()
-  answer = if fitting.is_thumb_down { "reading" } else { "refusal" }
-  if is_out_of_sight(answer) { Window.scroll_into_view(answer) }
-}
-
-// `scroll_into_view` allows for the tallest tray, so it may move what's already clear of this one.
-fn is_out_of_sight(id: Str) -> Bool {
-  box = page.rect("#{id}") else return false
-  box.y < 0.0
-    or box.y + box.height > F64(Window.size().1)
-    or (page.rect("#controls") is some(tray) and box.overlaps(tray))
+  tray.bring_into_sight(if fitting.is_thumb_down { "reading" } else { "refusal" })
 }
 
 fn allowance(day: Day) -> Text {

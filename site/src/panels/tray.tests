@@ -1,15 +1,49 @@
 import test_tabs { BrowserTab, css, wait }
 import ../helpers {
-  expect_in_sight, expect_in_view, open_with_beam_on, open_with_still_toes, press_in_place,
-  scroll_to, scrolled, still_toes, words,
+  expect_in_sight, expect_in_view, open_page, open_with_beam_on, open_with_still_toes,
+  press_in_place, scroll_to, scrolled, still_toes, words,
 }
 import ../pictures/tracing { drawn_setups, set_to }
 
 with test_tabs
 
-const tray = "#controls :is(input, .verdict)"
+// This is just under the room that tray.css keeps for three rows of controls.
+const most_height = 170.0
+
+pub fn has_tray(width: Int, height: Int) -> Bool { width < 1000 and height >= 540 }
+
+pub fn expect_low_tray(tab: BrowserTab) {
+  expect tab.bounding_box(css("#controls")).height < most_height
+}
+
+const sliders_and_verdicts = "#controls :is(input, .verdict)"
 
 fn verdicts(tab: BrowserTab) -> Text { words(tab, "#controls .verdicts p > *") }
+
+test "the page fits a phone, where the controls stay in view" {
+  set_time_limit(120s)
+  tab = open_page()
+  tab.resize(375, 700)
+  tab.click("Look inside the shoe")
+  tab.click("Press with your thumb")
+  expect not tab.overflows_horizontally(css("html"))
+  expect not tab.overflows_horizontally(css("#controls"))
+  expect_low_tray(tab)
+  box = tab.bounding_box(css("#controls"))
+  expect box.y + box.height <= 700.0
+}
+
+test "at every width that has a tray of controls, it's low and its words fit" {
+  set_time_limit(120s)
+  tab = open_page()
+  still_toes(tab)
+  tab.type("Shoe size", each("17", "25"))
+  for width in [320, 340, 360, 368, 375, 390, 412, 480, 520, 540, 640, 700, 768, 880, 999] {
+    tab.resize(width, 640)
+    expect_low_tray(tab)
+    expect not tab.overflows_horizontally(css("html, #controls, #controls .name, #beam"))
+  }
+}
 
 test "a phone shows both verdicts with the sliders, and has room for the cutaway too" {
   set_time_limit(120s)
@@ -20,10 +54,10 @@ test "a phone shows both verdicts with the sliders, and has room for the cutaway
   wait(1s)
   scroll_to(tab, 0.0)
   expect verdicts(tab) == "Clerk says | Perfect fit | True fit | Pinching"
-  expect_in_view(tab, "h1, {tray}", width, height)
+  expect_in_view(tab, "h1, {sliders_and_verdicts}", width, height)
 
   scroll_to(tab, tab.bounding_box(css("#cutaway")).y - 2.0)
-  expect_in_view(tab, "#cutaway, {tray}", width, height)
+  expect_in_view(tab, "#cutaway, {sliders_and_verdicts}", width, height)
   expect not tab.bounding_box(css("#cutaway")).overlaps(tab.bounding_box(css("#controls")))
 
   tab.click("Switch the beam off")
@@ -58,10 +92,10 @@ test "wherever there's a tray, both verdicts are in view with it, all the way do
     for top in [0.0, 400.0, 1200.0, 10_000.0] {
       scroll_to(tab, top)
       expect verdicts(tab) == "Clerk says | Perfect fit | True fit | Perfect fit"
-      expect_in_view(tab, tray, width, height)
+      expect_in_view(tab, sliders_and_verdicts, width, height)
     }
 
-    expect tab.bounding_box(css("#controls")).height < 170.0
+    expect_low_tray(tab)
     expect not tab.overflows_horizontally(css("#controls, #controls .verdicts p"))
   }
 }
@@ -90,8 +124,7 @@ test "tabbing through the tray scrolls nothing, and the thumb's button comes cle
 
 // Presses a key until the focus gets to `end`, and checks each control on the way.
 fn walk(tab: BrowserTab, key: Str, end: Str, width: Int, height: Int) {
-  has_tray = width < 1000 and height >= 540
-  room = if has_tray { tab.bounding_box(css("#controls")).y } else { F64(height) }
+  room = if has_tray(width, height) { tab.bounding_box(css("#controls")).y } else { F64(height) }
   while not tab.is_focused(end) {
     top = scrolled(tab)
     tab.press(key)
@@ -102,7 +135,7 @@ fn walk(tab: BrowserTab, key: Str, end: Str, width: Int, height: Int) {
       }
     } else {
       expect_in_view(tab, ":focus", width, height)
-      expect not has_tray or scrolled(tab) == top
+      expect not has_tray(width, height) or scrolled(tab) == top
     }
   }
 }
