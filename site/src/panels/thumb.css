@@ -5,12 +5,6 @@ section {
 }
 
 .picture { display: block; padding: 0; border-radius: 0; outline-offset: -4px; cursor: pointer }
-.picture svg { display: block; width: 100%; height: 100% }
-.floor { fill: #3d9b84 }
-.cuff { fill: white }
-.skin { fill: #c98f66 }
-.crease, .thumbnail { fill: none; stroke: #8a5a3a; stroke-width: 0.5; stroke-linecap: round }
-.thumbnail { fill: #f0cdb8 }
 
 .words { display: grid; gap: 14px; align-content: center; justify-items: start; padding: 20px 28px; container-type: inline-size }
 h2 { font-size: 1.6rem }
@@ -25,8 +19,4 @@ h2 { font-size: 1.6rem }
 @container (width < 480px) {
   .finding { min-height: 176px }
   .allowance { min-height: 2lh }
-}
-
-@media (prefers-reduced-motion: no-preference) {
-  .hand, svg :global(:is(.upper, .lining)) { transition: 160ms ease-out }
 }
