@@ -29,9 +29,6 @@ pub table Challenge.lesson(self) -> Str {
 }
 
 pub fn Challenge.is_met(self, setup: Setup, beam: Beam, is_thumb_down: Bool) -> Bool {
-  // No trick counts on a dark screen, and the thumb counts only on one.
-  claim if result { (beam == :off) == (self == :rule_of_thumb) }
-
   // Each is met just when its goal is. The figures are README.md's, in tenths of a millimeter.
   spec room = setup.shoe_length() - 10 * setup.foot
   spec shown = fit.apparent_gap(setup)

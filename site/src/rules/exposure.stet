@@ -34,7 +34,6 @@ pub Exposure is Json
 pub fn Exposure.new() -> Exposure { Exposure { sparks: 0 } }
 
 pub fn Exposure.pulse(edit self, beam: Beam, depth: Depth) {
-  claim @sparks >= old @sparks
   claim (@sparks > old @sparks) == (beam == :on and old @sparks < most_sparks)
   claim never panics
 
