@@ -1,10 +1,18 @@
 import test_tabs { css }
 import ./helpers {
-  drawn, expect_in_view, open_page, open_page_and_shop, sell_and_move_on, set_worked_example,
-  still_toes, stripe, words,
+  drawn, expect_in_view, medals_after_a_moment, open_page, open_page_and_shop, open_page_at,
+  sell_and_move_on, set_worked_example, still_toes, stripe, words,
 }
 
 with test_tabs
+
+test "README.md's example fools the clerk" {
+  tab = open_page_at("/?size=9.5&sole=20&tube=130&depth=240&curl=0")
+  tab.click("Look inside the shoe")
+  expect words(tab, "#screen :is(.verdict, .gap)") == "Perfect fit | Looks like 14.7 mm"
+  expect words(tab, "#outline :is(.verdict, .gap)") == "Pinching | Really 2.0 mm"
+  expect medals_after_a_moment(tab) == "★2345"
+}
 
 test "the sliders show their settings, and the outline shows the real gap" {
   tab = open_page()

@@ -100,6 +100,14 @@ test "only the first day after a load has the same five" {
   expect soles_of_day(tab) == first
 }
 
+test "a first day that's closed early is still the first" {
+  set_time_limit(120s)
+  tab = open_page_and_shop()
+  tab.click("Close the shop")
+  tab.click("Open the shop")
+  expect soles_of_day(tab) != ["6 mm", "8 mm", "20 mm", "14 mm", "10 mm"]
+}
+
 fn glimmers(sparks: Int) -> Text { "{sparks / 1000}.{(sparks % 1000 / 10).zero_pad(2)}" }
 
 // Takes a look at a random depth, which ends with `stop`, and gives what it should cost.
